@@ -1,0 +1,16 @@
+# Notes
+
+## Open questions
+- **When does the end marker's timeout start?** SPEC.md doesn't say. It starts with the first new packet that has to wait, so that a slow move doesn't use it up, and forwarded packets don't extend it. A backlog that takes longer than the timeout to cross loses its tail as stragglers.
+- **Is a straggler lost even if it could still be delivered in order?** SPEC.md says that stragglers are lost, so it is.
+- **Is a share a limit or a reservation?** It's a limit, and the same for every phone. If the shares add up to more than the pool, many unreachable phones can fill the pool between them.
+- **Should packets that a link reorders be sorted again?** They aren't, since that can't be done in constant time in a chain. A packet that was overtaken on its path is dropped and counted.
+
+## Rules that must always hold
+1. A phone never gets a packet twice or out of order.
+2. New traffic waits for the end marker or its timeout, and no longer.
+3. A forwarded packet that comes after that is never delivered, and is counted as lost.
+4. One phone never takes more than its share of a tower's pool.
+5. If the links lose nothing and there's room and time, no move loses a packet, even one that's canceled or overtaken by a second move.
+6. No packet vanishes uncounted, and no slot of the pool leaks.
+7. Splicing a backlog takes the same time however long it is.
