@@ -1,0 +1,44 @@
+// What became of the packets that a tower was given.
+
+// Why a packet was dropped as it came in.
+pub type Drop =
+  | straggler   // Its stay had closed.
+  | over_share  // Its phone had used all of its share.
+  | pool_full
+  | too_large     // It didn't fit in a slot.
+  | out_of_order  // It was a repeat, or a later packet had overtaken it.
+
+// Each packet that was received is either still in the pool or in exactly one of the other counts.
+pub data Counts {
+  received: Int = 0,
+  delivered: Int = 0,
+
+  // The phone already had this packet or a later one.
+  already_received: Int = 0,
+
+  // It was waiting when its stay was closed.
+  discarded: Int = 0,
+
+  // One for each kind of Drop.
+  stragglers: Int = 0,
+  over_share: Int = 0,
+  pool_full: Int = 0,
+  too_large: Int = 0,
+  out_of_order: Int = 0,
+}
+
+// The packets that this tower gave up on. It leaves out those that were out of order, since a tower
+// can't tell which of them were only repeats.
+pub fn Counts.lost(self) -> Int {
+  @stragglers + @over_share + @pool_full + @too_large + @discarded
+}
+
+pub fn add_drop(edit counts: Counts, reason: Drop) {
+  match reason {
+    :straggler => counts.stragglers += 1
+    :over_share => counts.over_share += 1
+    :pool_full => counts.pool_full += 1
+    :too_large => counts.too_large += 1
+    :out_of_order => counts.out_of_order += 1
+  }
+}

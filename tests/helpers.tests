@@ -1,0 +1,24 @@
+import handover { Buffer, Limits, StayId, Verdict }
+
+pub const ann: u64 = 1001
+pub const bob: u64 = 1002
+
+pub fn new_tower(slots: u32 = 16, share: u32 = 8) -> Buffer {
+  Buffer.new(Limits { slots, slot_size: 8, share, stays: 4 })
+}
+
+// Each packet's payload spells its number, so that a mix-up of slots shows.
+pub fn send(edit tower: Buffer, stay: StayId, sequences: [Int]) -> ignorable List<Verdict> {
+  sequences.map(sequence => tower.receive(stay, sequence, "#{sequence}"))
+}
+
+// Returns the numbers of all the packets that the tower can deliver.
+pub fn drain(edit tower: Buffer) -> List<Int> {
+  var sequences = List<Int>()
+  while tower.deliver_next(packet => {
+    expect packet.payload.utf8() == "#{packet.sequence}"
+    sequences.push(packet.sequence)
+  }) {}
+
+  sequences
+}
