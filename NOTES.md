@@ -1,7 +1,7 @@
 # Notes
 
 ## Open questions
-- **When does the end marker's timeout start?** SPEC.md doesn't say. It starts with the first new packet that has to wait, so that a slow move doesn't use it up, and forwarded packets don't extend it. A backlog that takes longer than the timeout to cross loses its tail as stragglers.
+- **When does the end marker's timeout start?** SPEC.md doesn't say. It starts with the first new packet to reach the new tower, so that a slow move doesn't use it up, and forwarded packets don't extend it. A backlog that takes longer than the timeout to cross loses its tail as stragglers.
 - **Is a straggler lost even if it could still be delivered in order?** SPEC.md says that stragglers are lost, so it is.
 - **Is a share a limit or a reservation?** It's a limit, and the same for every phone. If the shares add up to more than the pool, many unreachable phones can fill the pool between them.
 - **Should packets that a link reorders be sorted again?** They aren't, since that can't be done in constant time in a chain. A packet that was overtaken on its path is dropped and counted.
@@ -14,3 +14,7 @@
 5. If the links lose nothing and there's room and time, no move loses a packet, even one that's canceled or overtaken by a second move.
 6. No packet vanishes uncounted, and no slot of the pool leaks.
 7. Splicing a backlog takes the same time however long it is.
+
+## Other rules
+- When there's no room, the packet that's arriving is dropped. The exception is a forwarded packet, which takes the slot of its stay's oldest held one, so that new traffic can't shut out the backlog.
+- A wait runs out at its deadline exactly, so a forwarded packet that comes at that instant is a straggler.

@@ -2,13 +2,14 @@
 
 // Why a packet was dropped as it came in.
 pub type Drop =
-  | straggler   // Its stay had closed.
+  | straggler   // It was forwarded after the end marker or its timeout, or its stay had closed.
   | over_share  // Its phone had used all of its share.
   | pool_full
   | too_large     // It didn't fit in a slot.
   | out_of_order  // It was a repeat, or a later packet had overtaken it.
 
-// Each packet that was received is either still in the pool or in exactly one of the other counts.
+// Each packet that was received is either still in the pool or in exactly one of the other counts
+// of packets.
 pub data Counts {
   received: Int = 0,
   delivered: Int = 0,
@@ -25,6 +26,9 @@ pub data Counts {
   pool_full: Int = 0,
   too_large: Int = 0,
   out_of_order: Int = 0,
+
+  // How many times the wait for an end marker ran out.
+  marker_timeouts: Int = 0,
 }
 
 // The packets that this tower gave up on. It leaves out those that were out of order, since a tower

@@ -2,7 +2,10 @@
 //
 // Each tower has a Buffer, and each visit of a phone to a tower is a *stay*. Packets are addressed
 // to a stay, as they are to a tunnel in GTP. The buffer does no input or output: the caller passes
-// in what arrives, and asks what to send.
+// in what arrives and the time, and asks what to send.
+//
+// A stay merges two streams. First come the packets that the phone's last tower forwards, and then
+// the new ones that the gateway sends directly. Each stream ends with an end marker.
 
 pub module
 
@@ -23,19 +26,26 @@ pub data Limits {
   slot_size: u32 = 1500,  // The most bytes in a packet.
   share: u32,             // The most slots that one phone may use.
   stays: u32,             // The most stays that may be open at once.
-} where 1 <= share <= slots
+
+  // The longest that a stay waits for an end marker.
+  marker_timeout: Duration,
+} where 1 <= share <= slots and marker_timeout >= 0s
 
 // Names a stay in the buffer that opened it. Once that stay closes, its id doesn't name a later
 // one.
 pub data StayId { index: u32, generation: u32 }
 
-pub type Verdict = queued | dropped(Drop)
+// Whether something came straight from the gateway, or through the phone's last tower.
+pub type Route = direct | forwarded
+
+// A packet that's held is new traffic, which is waiting for the end marker.
+pub type Verdict = queued | held | dropped(Drop)
 
 // A packet to put on the air. The payload is borrowed from the pool.
 pub data Delivery { phone: u64, sequence: Sequence, payload: [u8] }
 
 // How many packets a stay has waiting. If a sleeping phone has some ready, it's time to page it.
-pub data Backlog { ready: u32 }
+pub data Backlog { ready: u32, held: u32 }
 
 // A call that's refused changes nothing.
 pub type Refusal = too_many_stays | unknown_stay
@@ -56,7 +66,11 @@ type Stay {
   account: u32 = 0,
   state: State = :closed,
   ready: Chain = Chain.new(),  // Can go out now.
-  last_queued: Int = no_packet,
+  held: Chain = Chain.new(),   // New traffic, all of it later than what's ready.
+  is_holding: Bool = false,    // More forwarded packets may still come.
+  deadline: MonotonicTime? = none,
+  last_forwarded: Int = no_packet,
+  last_queued: Int = no_packet,  // The highest number from either route.
 }
 
 pub type Buffer {
@@ -67,6 +81,10 @@ pub type Buffer {
   stays: List<Stay>,
   vacant_stays: Queue,
   to_deliver: Queue,  // The stays that have something for the radio, in turn.
+
+  // The stays that have a deadline. Every wait is equally long, so the oldest runs out first.
+  timers: Queue,
+  now: MonotonicTime,
 }
 
 // Reserves all of the memory that the buffer needs.
@@ -82,6 +100,8 @@ pub fn Buffer.new(limits: Limits) -> Buffer {
     stays: List.filled(limits.stays, Stay {}),
     vacant_stays,
     to_deliver: Queue.new(limits.stays),
+    timers: Queue.new(limits.stays),
+    now: MonotonicTime.distant_past(),
   }
 }
 
@@ -90,11 +110,18 @@ pub fn Buffer.attach(edit self, phone: u64) -> StayId fails Refusal {
   @open(phone, Stay { state: :awake })
 }
 
+// Opens a stay for a phone that's about to move here. Give the id to its old tower, and call wake
+// when the phone arrives. New traffic is held until the old tower's end marker comes, or until the
+// timeout has passed since the first new packet.
+pub fn Buffer.prepare_arrival(edit self, phone: u64) -> StayId fails Refusal {
+  @open(phone, Stay { state: :asleep, is_holding: true })
+}
+
 // Closes the stay of a phone that has left the network. Whatever it had waiting is lost.
 pub fn Buffer.detach(edit self, id: StayId) fails Refusal {
   index = @find(id) else fail :unknown_stay
   edit stay = @stays[index]
-  discarded = @pool.free_all(edit stay.ready)
+  discarded = @pool.free_all(edit stay.ready) + @pool.free_all(edit stay.held)
   @phones.account(stay.account).refund(discarded)
   @counts.discarded += discarded
   @close(index)
@@ -106,8 +133,8 @@ pub fn Buffer.sleep(edit self, id: StayId) fails Refusal {
   @set_state(index, :asleep)
 }
 
-// Starts delivering to a phone that has woken. The phone says which packet it got last, if it has
-// had any, and is only sent later ones.
+// Starts delivering to a phone that has woken or arrived. The phone says which packet it got last,
+// if it has had any, and is only sent later ones.
 pub fn Buffer.wake(edit self, id: StayId, last_received: Sequence?) fails Refusal {
   index = @find(id) else fail :unknown_stay
   if last_received is some(last) { _ = @phones.account(@stays[index].account).try_advance(last) }
@@ -118,26 +145,51 @@ pub fn Buffer.wake(edit self, id: StayId, last_received: Sequence?) fails Refusa
 pub fn Buffer.receive(
   edit self,
   id: StayId,
+  route: Route,
   sequence: Sequence,
   payload: [u8],
+  now: MonotonicTime,
 ) -> ignorable Verdict {
   claim never allocates
 
+  @advance(now)
   @counts.received += 1
   index = @find(id) else return @drop(:straggler)
-  edit stay = @stays[index]
-  if sequence <= stay.last_queued { return @drop(:out_of_order) }
-  if payload.size > @limits.slot_size { return @drop(:too_large) }
-  if @charge_slot(stay.account) is some(shortage) { return @drop(shortage) }
-  @stays[index].last_queued = sequence
-  @pool.push(edit @stays[index].ready, sequence, payload)
-  @schedule(index)
-  :queued
+  match route {
+    :direct => @receive_direct(index, sequence, payload)
+    :forwarded => @receive_forwarded(index, sequence, payload)
+  }
 }
+
+// Takes in an end marker. One that's repeated, late or unexpected does nothing.
+pub fn Buffer.receive_marker(edit self, id: StayId, route: Route, now: MonotonicTime) {
+  claim never allocates
+
+  @advance(now)
+  index = @find(id) else return
+  if route is :forwarded and @stays[index].is_holding { @stop_holding(index) }
+}
+
+// Ends the waits that have run out. Every call that takes the time does this first. A time that's
+// earlier than one before it counts as that one, since the buffer's clock never goes back.
+pub fn Buffer.advance(edit self, now: MonotonicTime) {
+  claim never allocates
+
+  @now = max(@now, now)
+  while @timers.first() is some(index) and @stays[index].deadline is some(due) and due <= @now {
+    @counts.marker_timeouts += 1
+    @stop_holding(index)
+  }
+}
+
+// When a wait will next run out, and so when to ask again if there's nothing to send.
+pub fn Buffer.next_deadline(self) -> MonotonicTime? { @stays[try @timers.first()].deadline }
 
 // Passes the next packet for the radio to transmit, or returns false if there's none. Phones that
 // are awake take turns, a packet at a time. The packet counts as delivered even if transmit fails.
-pub fn Buffer.deliver_next<E>(edit self, transmit: fn(Delivery) fails E) -> Bool fails E {
+pub fn Buffer.deliver_next<E>(edit self, now: MonotonicTime, transmit: fn(Delivery) fails E) -> Bool
+    fails E {
+  @advance(now)
   while @to_deliver.pop() is some(index) {
     slot = @take_for_radio(index) else continue
     transmit(@delivery(index, slot))
@@ -149,7 +201,13 @@ pub fn Buffer.deliver_next<E>(edit self, transmit: fn(Delivery) fails E) -> Bool
 
 // The same for one phone, for a radio scheduler that chooses phones for itself. Returns false
 // unless the stay is open, its phone is awake and a packet is ready.
-pub fn Buffer.deliver_to<E>(edit self, id: StayId, transmit: fn(Delivery) fails E) -> Bool fails E {
+pub fn Buffer.deliver_to<E>(
+  edit self,
+  id: StayId,
+  now: MonotonicTime,
+  transmit: fn(Delivery) fails E,
+) -> Bool fails E {
+  @advance(now)
   index = @find(id) else return false
   if @stays[index].state is not :awake { return false }
   @to_deliver.remove(index)
@@ -161,7 +219,7 @@ pub fn Buffer.deliver_to<E>(edit self, id: StayId, transmit: fn(Delivery) fails 
 // Returns none if the stay isn't open.
 pub fn Buffer.backlog(self, id: StayId) -> Backlog? {
   stay = @stays[try @find(id)]
-  Backlog { ready: stay.ready.size }
+  Backlog { ready: stay.ready.size, held: stay.held.size }
 }
 
 pub fn Buffer.slots_used(self) -> u32 { @limits.slots - @pool.vacant_slots() }
@@ -187,6 +245,7 @@ fn Buffer.open(edit self, phone: u64, stay: Stay) -> StayId fails Refusal {
 // The stay's chains have to be empty.
 fn Buffer.close(edit self, index: u32) {
   @set_state(index, :closed)
+  @stop_timer(index)
   @phones.remove_stay(@stays[index].account)
   @vacant_stays.add(index)
 }
@@ -201,6 +260,74 @@ fn Buffer.set_state(edit self, index: u32, state: State) {
 fn Buffer.schedule(edit self, index: u32) {
   stay = @stays[index]
   if stay.state is :awake and not stay.ready.is_empty() { @to_deliver.add(index) }
+}
+
+// A timer that's already running isn't extended.
+fn Buffer.start_timer(edit self, index: u32) {
+  if @stays[index].deadline is not none { return }
+  @stays[index].deadline = @now + @limits.marker_timeout
+  @timers.add(index)
+}
+
+fn Buffer.stop_timer(edit self, index: u32) {
+  @stays[index].deadline = none
+  @timers.remove(index)
+}
+
+// Splices the new traffic on behind what was forwarded.
+fn Buffer.stop_holding(edit self, index: u32) {
+  edit stay = @stays[index]
+  @pool.splice(edit stay.ready, edit stay.held)
+  stay.is_holding = false
+  @stop_timer(index)
+  @schedule(index)
+}
+
+fn Buffer.receive_direct(edit self, index: u32, sequence: Sequence, payload: [u8]) -> Verdict {
+  // The gateway has switched to this stay, so the end marker is on its way.
+  if @stays[index].is_holding { @start_timer(index) }
+
+  if sequence <= @stays[index].last_queued { return @drop(:out_of_order) }
+  if payload.size > @limits.slot_size { return @drop(:too_large) }
+  if @charge_slot(@stays[index].account) is some(shortage) { return @drop(shortage) }
+
+  edit stay = @stays[index]
+  stay.last_queued = sequence
+  if stay.is_holding {
+    @pool.push(edit stay.held, sequence, payload)
+    return :held
+  }
+
+  @pool.push(edit stay.ready, sequence, payload)
+  @schedule(index)
+  :queued
+}
+
+fn Buffer.receive_forwarded(edit self, index: u32, sequence: Sequence, payload: [u8]) -> Verdict {
+  if not @stays[index].is_holding { return @drop(:straggler) }
+  if not @fits_before_held(@stays[index], sequence) { return @drop(:out_of_order) }
+  if payload.size > @limits.slot_size { return @drop(:too_large) }
+  if @charge_slot(@stays[index].account) is some(shortage) {
+    if @stays[index].held.is_empty() { return @drop(shortage) }
+
+    // It takes the slot of the oldest held packet. Otherwise new traffic, which can't go out yet,
+    // would fill the share and shut out the whole of a backlog that can.
+    _ = @pool.free_first(edit @stays[index].held)
+    add_drop(edit @counts, shortage)
+  }
+
+  edit stay = @stays[index]
+  stay.last_forwarded = sequence
+  stay.last_queued = max(stay.last_queued, sequence)
+  @pool.push(edit stay.ready, sequence, payload)
+  @schedule(index)
+  :queued
+}
+
+// Whether a forwarded packet would be in order at the end of what's ready, even after the splice.
+fn Buffer.fits_before_held(self, stay: Stay, sequence: Sequence) -> Bool {
+  if @pool.first_sequence(stay.held) is some(first_held) and sequence >= first_held { return false }
+  sequence > stay.last_forwarded
 }
 
 // Counts a slot against a phone's share, or returns why it can't have one.

@@ -1,21 +1,29 @@
-import handover { Buffer, Limits, StayId, Verdict }
+import handover { Buffer, Limits, Route, StayId, Verdict }
 
 pub const ann: u64 = 1001
 pub const bob: u64 = 1002
 
+pub fn at(ms: Int) -> MonotonicTime { MonotonicTime.distant_past() + ms * 1ms }
+
 pub fn new_tower(slots: u32 = 16, share: u32 = 8) -> Buffer {
-  Buffer.new(Limits { slots, slot_size: 8, share, stays: 4 })
+  Buffer.new(Limits { slots, slot_size: 8, share, stays: 4, marker_timeout: 100ms })
 }
 
 // Each packet's payload spells its number, so that a mix-up of slots shows.
-pub fn send(edit tower: Buffer, stay: StayId, sequences: [Int]) -> ignorable List<Verdict> {
-  sequences.map(sequence => tower.receive(stay, sequence, "#{sequence}"))
+pub fn send(
+  edit tower: Buffer,
+  stay: StayId,
+  sequences: [Int],
+  route: Route = :direct,
+  ms: Int = 0,
+) -> ignorable List<Verdict> {
+  sequences.map(sequence => tower.receive(stay, route, sequence, "#{sequence}", at(ms)))
 }
 
 // Returns the numbers of all the packets that the tower can deliver.
-pub fn drain(edit tower: Buffer) -> List<Int> {
+pub fn drain(edit tower: Buffer, ms: Int = 0) -> List<Int> {
   var sequences = List<Int>()
-  while tower.deliver_next(packet => {
+  while tower.deliver_next(at(ms), packet => {
     expect packet.payload.utf8() == "#{packet.sequence}"
     sequences.push(packet.sequence)
   }) {}

@@ -1,5 +1,5 @@
 import handover { Backlog, StayId }
-import ./helpers { ann, bob, drain, new_tower, send }
+import ./helpers { ann, at, bob, drain, new_tower, send }
 
 test "a sleeping phone's packets wait for it, in order" {
   var tower = new_tower()
@@ -7,7 +7,7 @@ test "a sleeping phone's packets wait for it, in order" {
   send(edit tower, stay, [0])
   tower.sleep(stay)
   send(edit tower, stay, [1, 5])
-  expect drain(edit tower) == [] and not tower.deliver_to(stay, _ => {})
+  expect drain(edit tower) == [] and not tower.deliver_to(stay, at(0), _ => {})
   expect tower.backlog(stay)?.ready == 3
   tower.wake(stay, none)
   expect drain(edit tower) == [0, 1, 5] and tower.slots_used() == 0
@@ -54,18 +54,18 @@ test "phones take turns, unless the scheduler picks one" {
   second = tower.attach(bob)
   send(edit tower, first, [0, 1, 2])
   send(edit tower, second, [10, 11, 12])
-  expect tower.deliver_to(second, packet => { expect packet.phone == bob })
+  expect tower.deliver_to(second, at(0), packet => { expect packet.phone == bob })
   expect drain(edit tower) == [0, 11, 1, 12, 2]
 }
 
 test "a payload may be empty or fill its slot, and the numbers may go to the top" {
   var tower = new_tower()
   stay = tower.attach(ann)
-  expect tower.receive(stay, 0, "") == :queued
-  expect tower.receive(stay, 1, "123456789") == :dropped(:too_large)
-  expect tower.receive(stay, Int.max_value(), "12345678") == :queued
-  expect tower.deliver_next(packet => { expect packet.payload.is_empty() })
-  expect tower.deliver_next(packet => { expect packet.payload.utf8() == "12345678" })
+  expect tower.receive(stay, :direct, 0, "", at(0)) == :queued
+  expect tower.receive(stay, :direct, 1, "123456789", at(0)) == :dropped(:too_large)
+  expect tower.receive(stay, :direct, Int.max_value(), "12345678", at(0)) == :queued
+  expect tower.deliver_next(at(0), packet => { expect packet.payload.is_empty() })
+  expect tower.deliver_next(at(0), packet => { expect packet.payload.utf8() == "12345678" })
 }
 
 test "a closed stay's id never reaches the phone that takes its place" {
