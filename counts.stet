@@ -14,6 +14,9 @@ pub data Counts {
   received: Int = 0,
   delivered: Int = 0,
 
+  // It was forwarded, and is now up to the next tower.
+  handed_over: Int = 0,
+
   // The phone already had this packet or a later one.
   already_received: Int = 0,
 

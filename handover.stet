@@ -35,6 +35,9 @@ pub data Limits {
 // one.
 pub data StayId { index: u32, generation: u32 }
 
+// A stay at some tower. The caller chooses the towers' numbers, and the buffer only repeats them.
+pub data Address { tower: u32, stay: StayId }
+
 // Whether something came straight from the gateway, or through the phone's last tower.
 pub type Route = direct | forwarded
 
@@ -44,22 +47,42 @@ pub type Verdict = queued | held | dropped(Drop)
 // A packet to put on the air. The payload is borrowed from the pool.
 pub data Delivery { phone: u64, sequence: Sequence, payload: [u8] }
 
+// Something to send to a phone's next tower, which receives it by the forwarded route. The payload
+// is borrowed from the pool.
+pub type Forward = packet(Sequence, [u8]) | end_marker
+
 // How many packets a stay has waiting. If a sleeping phone has some ready, it's time to page it.
 pub data Backlog { ready: u32, held: u32 }
 
 // A call that's refused changes nothing.
-pub type Refusal = too_many_stays | unknown_stay
+pub type Refusal = too_many_stays | unknown_stay | moving | not_moving
 
 Refusal is Shown {
   fn text(self) -> Text {
     match self {
       :too_many_stays => "the buffer has as many stays open as Limits.stays allows"
       :unknown_stay => "that stay isn't open"
+      :moving => "the phone is moving to another tower"
+      :not_moving => "the phone hasn't begun to move"
     }
   }
 }
 
-type State = closed | asleep | awake
+type State =
+  | closed
+  | asleep
+  | awake
+  | leaving(Address)  // The gateway is still sending here.
+  | left(Address)     // The gateway has switched, and its end marker is on the way.
+  // The gateway's stream has ended. The stay closes once it has forwarded it all.
+  | ending(Address)
+
+fn State.destination(self) -> Address? {
+  match self {
+    :leaving(to) | :left(to) | :ending(to) => to
+    :closed | :asleep | :awake => none
+  }
+}
 
 type Stay {
   generation: u32 = 0,
@@ -68,7 +91,10 @@ type Stay {
   ready: Chain = Chain.new(),  // Can go out now.
   held: Chain = Chain.new(),   // New traffic, all of it later than what's ready.
   is_holding: Bool = false,    // More forwarded packets may still come.
+
+  // For the old tower's end marker while the stay is holding, and after that for the gateway's.
   deadline: MonotonicTime? = none,
+
   last_forwarded: Int = no_packet,
   last_queued: Int = no_packet,  // The highest number from either route.
 }
@@ -81,6 +107,7 @@ pub type Buffer {
   stays: List<Stay>,
   vacant_stays: Queue,
   to_deliver: Queue,  // The stays that have something for the radio, in turn.
+  to_forward: Queue,  // The same, for other towers.
 
   // The stays that have a deadline. Every wait is equally long, so the oldest runs out first.
   timers: Queue,
@@ -100,6 +127,7 @@ pub fn Buffer.new(limits: Limits) -> Buffer {
     stays: List.filled(limits.stays, Stay {}),
     vacant_stays,
     to_deliver: Queue.new(limits.stays),
+    to_forward: Queue.new(limits.stays),
     timers: Queue.new(limits.stays),
     now: MonotonicTime.distant_past(),
   }
@@ -130,6 +158,7 @@ pub fn Buffer.detach(edit self, id: StayId) fails Refusal {
 // Keeps the phone's packets until it wakes. Use this too when a phone is out of reach.
 pub fn Buffer.sleep(edit self, id: StayId) fails Refusal {
   index = @find(id) else fail :unknown_stay
+  if @stays[index].state.destination() is not none { fail :moving }
   @set_state(index, :asleep)
 }
 
@@ -137,8 +166,34 @@ pub fn Buffer.sleep(edit self, id: StayId) fails Refusal {
 // if it has had any, and is only sent later ones.
 pub fn Buffer.wake(edit self, id: StayId, last_received: Sequence?) fails Refusal {
   index = @find(id) else fail :unknown_stay
+  if @stays[index].state.destination() is not none { fail :moving }
   if last_received is some(last) { _ = @phones.account(@stays[index].account).try_advance(last) }
   @set_state(index, :awake)
+}
+
+// Stops delivering to a phone, and starts forwarding its packets to the stay that its next tower
+// prepared. The phone may be asleep, and its last move needn't have finished: a stay that's still
+// holding forwards its packets in the order that it would have delivered them.
+pub fn Buffer.begin_move(edit self, id: StayId, to: Address) fails Refusal {
+  index = @find(id) else fail :unknown_stay
+  if @stays[index].state.destination() is not none { fail :moving }
+  @set_state(index, :leaving(to))
+}
+
+// Records that the gateway has switched to the phone's next tower. The gateway's end marker says so
+// too, but it may be lost, and after this call the stay will close even without it. The marker may
+// also come first, so a stay that has already closed is no error.
+pub fn Buffer.finish_move(edit self, id: StayId, now: MonotonicTime) fails Refusal {
+  @advance(now)
+  index = @find(id) else return
+  match @stays[index].state {
+    :leaving(to) => {
+      @set_state(index, :left(to))
+      @start_timer(index)
+    }
+    :left(_) | :ending(_) => {}
+    :closed | :asleep | :awake => fail :not_moving
+  }
 }
 
 // Takes in a packet, and copies its payload into the pool. A packet that's dropped is counted.
@@ -167,7 +222,10 @@ pub fn Buffer.receive_marker(edit self, id: StayId, route: Route, now: Monotonic
 
   @advance(now)
   index = @find(id) else return
-  if route is :forwarded and @stays[index].is_holding { @stop_holding(index) }
+  match route {
+    :direct => @end_direct_stream(index)
+    :forwarded => if @stays[index].is_holding { @stop_holding(index) }
+  }
 }
 
 // Ends the waits that have run out. Every call that takes the time does this first. A time that's
@@ -178,7 +236,7 @@ pub fn Buffer.advance(edit self, now: MonotonicTime) {
   @now = max(@now, now)
   while @timers.first() is some(index) and @stays[index].deadline is some(due) and due <= @now {
     @counts.marker_timeouts += 1
-    @stop_holding(index)
+    if @stays[index].is_holding { @stop_holding(index) } else { @end_direct_stream(index) }
   }
 }
 
@@ -213,6 +271,27 @@ pub fn Buffer.deliver_to<E>(
   @to_deliver.remove(index)
   slot = @take_for_radio(index) else return false
   transmit(@delivery(index, slot))
+  true
+}
+
+// Passes send the next thing for another tower, or returns false if there's none. Stays take turns.
+// A stay's end marker comes after all of its packets, and closes it.
+pub fn Buffer.forward_next<E>(
+  edit self,
+  now: MonotonicTime,
+  send: fn(Address, Forward) fails E,
+) -> Bool fails E {
+  @advance(now)
+  index = @to_forward.pop() else return false
+  to = @stays[index].state.destination() else panic("only a stay that's moving waits to forward")
+  if @stays[index].ready.is_empty() {
+    @close(index)
+    send(to, :end_marker)
+  } else {
+    slot = @take_for_forwarding(index)
+    send(to, :packet(@pool.sequence(slot), @pool.payload(slot)))
+  }
+
   true
 }
 
@@ -253,13 +332,20 @@ fn Buffer.close(edit self, index: u32) {
 fn Buffer.set_state(edit self, index: u32, state: State) {
   @stays[index].state = state
   if state is not :awake { @to_deliver.remove(index) }
+  if state.destination() is none { @to_forward.remove(index) }
   @schedule(index)
 }
 
 // Gives the stay a turn to send, if it has anything to send.
 fn Buffer.schedule(edit self, index: u32) {
   stay = @stays[index]
-  if stay.state is :awake and not stay.ready.is_empty() { @to_deliver.add(index) }
+  has_packet = not stay.ready.is_empty()
+  match stay.state {
+    :awake => if has_packet { @to_deliver.add(index) }
+    :leaving(_) | :left(_) => if has_packet { @to_forward.add(index) }
+    :ending(_) => if has_packet or not stay.is_holding { @to_forward.add(index) }
+    :closed | :asleep => {}
+  }
 }
 
 // A timer that's already running isn't extended.
@@ -280,7 +366,16 @@ fn Buffer.stop_holding(edit self, index: u32) {
   @pool.splice(edit stay.ready, edit stay.held)
   stay.is_holding = false
   @stop_timer(index)
+  if @stays[index].state is :left(_) { @start_timer(index) }
   @schedule(index)
+}
+
+fn Buffer.end_direct_stream(edit self, index: u32) {
+  to = @stays[index].state.destination() else return
+  @set_state(index, :ending(to))
+
+  // If the stay is still holding, this marker has to wait like any other new traffic.
+  if @stays[index].is_holding { @start_timer(index) } else { @stop_timer(index) }
 }
 
 fn Buffer.receive_direct(edit self, index: u32, sequence: Sequence, payload: [u8]) -> Verdict {
@@ -363,6 +458,18 @@ fn Buffer.take_for_radio(edit self, index: u32) -> u32? {
   }
 
   none
+}
+
+// Takes the packet at the front of the stay, and returns its slot.
+fn Buffer.take_for_forwarding(edit self, index: u32) -> u32 {
+  claim never allocates
+
+  edit stay = @stays[index]
+  slot = @pool.free_first(edit stay.ready)
+  @phones.account(stay.account).refund(1)
+  @counts.handed_over += 1
+  @schedule(index)
+  slot
 }
 
 fn Buffer.delivery(self, index: u32, slot: u32) -> Delivery {

@@ -1,4 +1,4 @@
-import handover { Buffer, Limits, Route, StayId, Verdict }
+import handover { Address, Buffer, Limits, Route, StayId, Verdict }
 
 pub const ann: u64 = 1001
 pub const bob: u64 = 1002
@@ -29,4 +29,28 @@ pub fn drain(edit tower: Buffer, ms: Int = 0) -> List<Int> {
   }) {}
 
   sequences
+}
+
+// Begins a move, and returns the stay at the new tower.
+pub fn move(edit from: Buffer, stay: StayId, edit to: Buffer) -> StayId {
+  next = to.prepare_arrival(ann)
+  from.begin_move(stay, Address { tower: 0, stay: next })
+  next
+}
+
+// Carries all that one tower has to forward to another, and says what that was, as in "3 4 end".
+pub fn carry(edit from: Buffer, edit to: Buffer, ms: Int = 0, loses_marker: Bool = false) -> Text {
+  var carried = List<Text>()
+  while from.forward_next(at(ms), (address, forward) => match forward {
+    :packet(sequence, payload) => {
+      to.receive(address.stay, :forwarded, sequence, payload, at(ms))
+      carried.push("{sequence}")
+    }
+    :end_marker => {
+      if not loses_marker { to.receive_marker(address.stay, :forwarded, at(ms)) }
+      carried.push("end")
+    }
+  }) {}
+
+  carried.join(" ")
 }
