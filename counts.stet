@@ -5,8 +5,9 @@ pub type Drop =
   | straggler   // It was forwarded after the end marker or its timeout, or its stay had closed.
   | over_share  // Its phone had used all of its share.
   | pool_full
-  | too_large     // It didn't fit in a slot.
+  | too_large  // It didn't fit in a slot.
   | out_of_order  // It was a repeat, or a later packet had overtaken it.
+  | canceled  // It was forwarded for a move that's been canceled, so the old tower still has it.
 
 // Each packet that was received is either still in the pool or in exactly one of the other counts
 // of packets.
@@ -14,7 +15,7 @@ pub data Counts {
   received: Int = 0,
   delivered: Int = 0,
 
-  // It was forwarded, and is now up to the next tower.
+  // It was forwarded, and the move can no longer be canceled.
   handed_over: Int = 0,
 
   // The phone already had this packet or a later one.
@@ -29,6 +30,7 @@ pub data Counts {
   pool_full: Int = 0,
   too_large: Int = 0,
   out_of_order: Int = 0,
+  canceled: Int = 0,  // This includes those that were already in the pool.
 
   // How many times the wait for an end marker ran out.
   marker_timeouts: Int = 0,
@@ -47,5 +49,6 @@ pub fn add_drop(edit counts: Counts, reason: Drop) {
     :pool_full => counts.pool_full += 1
     :too_large => counts.too_large += 1
     :out_of_order => counts.out_of_order += 1
+    :canceled => counts.canceled += 1
   }
 }

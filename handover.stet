@@ -51,11 +51,12 @@ pub data Delivery { phone: u64, sequence: Sequence, payload: [u8] }
 // is borrowed from the pool.
 pub type Forward = packet(Sequence, [u8]) | end_marker
 
-// How many packets a stay has waiting. If a sleeping phone has some ready, it's time to page it.
-pub data Backlog { ready: u32, held: u32 }
+// How many packets a stay has in the pool. If a sleeping phone has some ready, it's time to page
+// it.
+pub data Backlog { ready: u32, held: u32, forwarded: u32 }
 
-// A call that's refused changes nothing.
-pub type Refusal = too_many_stays | unknown_stay | moving | not_moving
+// A call that's refused changes nothing, apart from advancing the clock.
+pub type Refusal = too_many_stays | unknown_stay | moving | not_moving | too_late
 
 Refusal is Shown {
   fn text(self) -> Text {
@@ -64,6 +65,7 @@ Refusal is Shown {
       :unknown_stay => "that stay isn't open"
       :moving => "the phone is moving to another tower"
       :not_moving => "the phone hasn't begun to move"
+      :too_late => "the gateway has already switched, so the move can't be canceled"
     }
   }
 }
@@ -72,7 +74,7 @@ type State =
   | closed
   | asleep
   | awake
-  | leaving(Address)  // The gateway is still sending here.
+  | leaving(Address)  // The gateway is still sending here, and the move can be canceled.
   | left(Address)     // The gateway has switched, and its end marker is on the way.
   // The gateway's stream has ended. The stay closes once it has forwarded it all.
   | ending(Address)
@@ -88,15 +90,17 @@ type Stay {
   generation: u32 = 0,
   account: u32 = 0,
   state: State = :closed,
-  ready: Chain = Chain.new(),  // Can go out now.
-  held: Chain = Chain.new(),   // New traffic, all of it later than what's ready.
-  is_holding: Bool = false,    // More forwarded packets may still come.
+  forwarded: Chain = Chain.new(),  // Sent to the next tower, but kept in case the move is canceled.
+  ready: Chain = Chain.new(),      // Can go out now.
+  held: Chain = Chain.new(),       // New traffic, all of it later than what's ready.
+  is_holding: Bool = false,        // More forwarded packets may still come.
 
   // For the old tower's end marker while the stay is holding, and after that for the gateway's.
   deadline: MonotonicTime? = none,
 
   last_forwarded: Int = no_packet,
   last_queued: Int = no_packet,  // The highest number from either route.
+  was_canceled: Bool = false,    // It was closed by cancel_arrival.
 }
 
 pub type Buffer {
@@ -105,7 +109,11 @@ pub type Buffer {
   pool: Pool,
   phones: Phones,
   stays: List<Stay>,
+
+  // The entry that's been vacant longest is reused first, so that a canceled stay is remembered
+  // while packets are still on their way to it.
   vacant_stays: Queue,
+
   to_deliver: Queue,  // The stays that have something for the radio, in turn.
   to_forward: Queue,  // The same, for other towers.
 
@@ -148,10 +156,7 @@ pub fn Buffer.prepare_arrival(edit self, phone: u64) -> StayId fails Refusal {
 // Closes the stay of a phone that has left the network. Whatever it had waiting is lost.
 pub fn Buffer.detach(edit self, id: StayId) fails Refusal {
   index = @find(id) else fail :unknown_stay
-  edit stay = @stays[index]
-  discarded = @pool.free_all(edit stay.ready) + @pool.free_all(edit stay.held)
-  @phones.account(stay.account).refund(discarded)
-  @counts.discarded += discarded
+  @counts.discarded += @free_packets(index)
   @close(index)
 }
 
@@ -188,12 +193,40 @@ pub fn Buffer.finish_move(edit self, id: StayId, now: MonotonicTime) fails Refus
   index = @find(id) else return
   match @stays[index].state {
     :leaving(to) => {
+      @hand_over(index)
       @set_state(index, :left(to))
       @start_timer(index)
     }
     :left(_) | :ending(_) => {}
     :closed | :asleep | :awake => fail :not_moving
   }
+}
+
+// Calls off a move at the old tower, and splices what it had forwarded back in front of the rest.
+// The phone is then asleep here, so call wake when it's back, or begin_move to send it somewhere
+// else.
+pub fn Buffer.cancel_move(edit self, id: StayId) fails Refusal {
+  index = @find(id) else fail :unknown_stay
+  edit stay = @stays[index]
+  match stay.state {
+    :leaving(_) => {}
+    :left(_) | :ending(_) => fail :too_late
+    :closed | :asleep | :awake => fail :not_moving
+  }
+
+  @pool.splice(edit stay.forwarded, edit stay.ready)
+  swap(edit stay.forwarded, edit stay.ready)
+  @set_state(index, :asleep)
+}
+
+// Calls off a move at the new tower, and closes the stay. Its packets aren't counted as lost, since
+// the old tower still has them.
+pub fn Buffer.cancel_arrival(edit self, id: StayId) fails Refusal {
+  index = @find(id) else fail :unknown_stay
+  if not @stays[index].is_holding or @stays[index].deadline is not none { fail :too_late }
+  @counts.canceled += @free_packets(index)
+  @stays[index].was_canceled = true
+  @close(index)
 }
 
 // Takes in a packet, and copies its payload into the pool. A packet that's dropped is counted.
@@ -209,7 +242,7 @@ pub fn Buffer.receive(
 
   @advance(now)
   @counts.received += 1
-  index = @find(id) else return @drop(:straggler)
+  index = @find(id) else return @drop(@reason_for_closed(id, route))
   match route {
     :direct => @receive_direct(index, sequence, payload)
     :forwarded => @receive_forwarded(index, sequence, payload)
@@ -298,7 +331,7 @@ pub fn Buffer.forward_next<E>(
 // Returns none if the stay isn't open.
 pub fn Buffer.backlog(self, id: StayId) -> Backlog? {
   stay = @stays[try @find(id)]
-  Backlog { ready: stay.ready.size, held: stay.held.size }
+  Backlog { ready: stay.ready.size, held: stay.held.size, forwarded: stay.forwarded.size }
 }
 
 pub fn Buffer.slots_used(self) -> u32 { @limits.slots - @pool.vacant_slots() }
@@ -312,6 +345,13 @@ fn Buffer.find(self, id: StayId) -> u32? {
   if stay.generation == id.generation and stay.state is not :closed { id.index } else { none }
 }
 
+// Why to drop a packet for a stay that isn't open.
+fn Buffer.reason_for_closed(self, id: StayId, route: Route) -> Drop {
+  stay = @stays.get(id.index) else return :straggler
+  is_spare = route is :forwarded and stay.generation == id.generation and stay.was_canceled
+  if is_spare { :canceled } else { :straggler }
+}
+
 fn Buffer.open(edit self, phone: u64, stay: Stay) -> StayId fails Refusal {
   index = @vacant_stays.pop() else fail :too_many_stays
 
@@ -319,6 +359,24 @@ fn Buffer.open(edit self, phone: u64, stay: Stay) -> StayId fails Refusal {
   generation = @stays[index].generation +% 1
   @stays[index] = Stay { ..stay, generation, account: @phones.add_stay(phone) }
   StayId { index, generation }
+}
+
+// Empties all of the stay's chains, and returns how many packets they had.
+fn Buffer.free_packets(edit self, index: u32) -> u32 {
+  edit stay = @stays[index]
+  var freed = @pool.free_all(edit stay.forwarded)
+  freed += @pool.free_all(edit stay.ready)
+  freed += @pool.free_all(edit stay.held)
+  @phones.account(stay.account).refund(freed)
+  freed
+}
+
+// Frees the packets that were kept in case the move was canceled.
+fn Buffer.hand_over(edit self, index: u32) {
+  edit stay = @stays[index]
+  freed = @pool.free_all(edit stay.forwarded)
+  @phones.account(stay.account).refund(freed)
+  @counts.handed_over += freed
 }
 
 // The stay's chains have to be empty.
@@ -372,6 +430,7 @@ fn Buffer.stop_holding(edit self, index: u32) {
 
 fn Buffer.end_direct_stream(edit self, index: u32) {
   to = @stays[index].state.destination() else return
+  @hand_over(index)
   @set_state(index, :ending(to))
 
   // If the stay is still holding, this marker has to wait like any other new traffic.
@@ -465,9 +524,8 @@ fn Buffer.take_for_forwarding(edit self, index: u32) -> u32 {
   claim never allocates
 
   edit stay = @stays[index]
-  slot = @pool.free_first(edit stay.ready)
-  @phones.account(stay.account).refund(1)
-  @counts.handed_over += 1
+  slot = @pool.move_first(edit stay.ready, edit stay.forwarded)
+  if stay.state is not :leaving(_) { @hand_over(index) }
   @schedule(index)
   slot
 }
