@@ -1,0 +1,140 @@
+import handover { Address, Buffer, Limits, Refusal, Route, StayId }
+import random
+import ./helpers { at }
+import ./model { Command, Model, Sent }
+
+// A real tower and a plain one, which are given the same calls and have to answer alike.
+type Pair { tower: Buffer, model: Model, stays: List<StayId> = [], now: Int = 0 }
+
+const limits = Limits { slots: 7, slot_size: 3, share: 5, stays: 3, marker_timeout: 20ms }
+
+fn Pair.open(edit self, phone: u64, is_moving_in: Bool) {
+  expected = @model.open(phone, is_moving_in)
+  id = (if is_moving_in { @tower.prepare_arrival(phone) } else { @tower.attach(phone) }) catch e {
+    expect expected == e
+    return
+  }
+
+  expect expected is none and not @stays.has(id)
+  for n, earlier in @stays {
+    if earlier.index == id.index { @model.forget_cancellation(n) }
+  }
+
+  @stays.push(id)
+}
+
+fn Pair.obey(edit self, n: Int, command: Command) -> Refusal? {
+  id = @stays[n]
+  {
+    match command {
+      :sleep => @tower.sleep(id)
+      :wake(last) => @tower.wake(id, last.map(sequence => Int(sequence)))
+      :begin_move => @tower.begin_move(id, Address { tower: u32(n), stay: id })
+      :finish_move => @tower.finish_move(id, at(@now))
+      :cancel_move => @tower.cancel_move(id)
+      :cancel_arrival => @tower.cancel_arrival(id)
+      :detach => @tower.detach(id)
+    }
+  } catch e {
+    return e
+  }
+
+  none
+}
+
+fn Pair.deliver(edit self, only: Int?) {
+  var sent: Sent? = none
+  has_sent = if only is some(n) {
+    @tower.deliver_to(@stays[n], at(@now), packet => {
+      sent = Sent { phone: packet.phone, sequence: packet.sequence, payload: packet.payload }
+    })
+  } else {
+    @tower.deliver_next(at(@now), packet => {
+      sent = Sent { phone: packet.phone, sequence: packet.sequence, payload: packet.payload }
+    })
+  }
+
+  expect has_sent == (sent is not none)
+  expect sent == if only is some(n) { @model.deliver_to(n) } else { @model.deliver_next() }
+}
+
+fn Pair.forward(edit self) {
+  has_sent = @tower.forward_next(at(@now), (to, forward) => {
+    expect to.stay == @stays[to.tower] and @model.can_forward(to.tower)
+    match forward {
+      :packet(sequence, payload) => expect @model.forward(to.tower) == (Int(sequence), copy payload)
+      :end_marker => expect @model.forward(to.tower) is none
+    }
+  })
+
+  if not has_sent {
+    for n in 0..@stays.size { expect not @model.can_forward(n) }
+  }
+}
+
+// The numbers drift upward, with new traffic mostly ahead of what's forwarded, but they often
+// clash.
+fn Pair.take_step(edit self, edit rng: random.Rng, step: Int) {
+  open = List.filled_by(@stays.size, n => n).filter(n => @model.backlog(n) is not none)
+  if open.is_empty() or rng.chance(0.05) { return @open(u64(rng.below(2)), rng.chance(0.8)) }
+  n = if rng.chance(0.9) { open[rng.below(open.size)] } else { rng.below(@stays.size) }
+  route: Route = if rng.chance(0.5) { :direct } else { :forwarded }
+  match rng.below(20) {
+    0..=7 => {
+      sequence = step / 4 + rng.below(4) + if route is :direct { 8 } else { 0 }
+      payload = rng.bytes(if rng.chance(0.05) { 4 } else { rng.below(4) })
+      verdict = @tower.receive(@stays[n], route, sequence, payload, at(@now))
+      expect verdict == @model.receive(n, route, sequence, payload)
+    }
+    8 => {
+      @tower.receive_marker(@stays[n], route, at(@now))
+      @model.receive_marker(n, route)
+    }
+    9..=10 => @deliver(none)
+    11 => @deliver(n)
+    12..=14 => @forward()
+    else => {
+      commands: List<Command> = [
+        :wake(none),
+        :wake(u8(step / 4)),
+        :sleep,
+        :begin_move,
+        :finish_move,
+        :cancel_move,
+        :cancel_arrival,
+        :detach,
+      ]
+
+      command = commands[
+        rng.weighted([4.0, 2.0, 1.0, 3.0, 2.0, 2.0, 0.5, 0.5]) else panic("there are weights")
+      ]
+      expect @obey(n, command) == @model.obey(n, command)
+    }
+  }
+}
+
+fn Pair.compare(self) {
+  counts = @tower.counts
+  expect counts == @model.counts and @tower.slots_used() == @model.slots_used()
+  expect @tower.next_deadline() == @model.next_deadline().map(ms => at(ms))
+  for n, id in @stays { expect @tower.backlog(id) == @model.backlog(n) }
+  for phone in [u64(0), 1] {
+    expect @tower.slots_used_by(phone) == @model.slots_used_by(phone)
+    expect @tower.slots_used_by(phone) <= limits.share
+  }
+
+  passed_on = counts.delivered + counts.handed_over
+  unneeded = counts.already_received + counts.out_of_order + counts.canceled
+  expect counts.received == passed_on + unneeded + counts.lost() + @tower.slots_used()
+}
+
+test "a tower agrees with the plain one, whatever it's told and in whatever order" (seed: u64) {
+  var rng = random.new(seed), pair = Pair { tower: Buffer.new(limits), model: Model.new(limits) }
+  for step in 0..600 {
+    pair.now += rng.below(3)
+    pair.tower.advance(at(pair.now))
+    pair.model.advance(pair.now)
+    pair.take_step(edit rng, step)
+    pair.compare()
+  }
+}
