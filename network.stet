@@ -1,0 +1,386 @@
+// A simulated network of one gateway, some towers and their phones, which reports how long each
+// interruption lasts. Every tower has a real Buffer. The same scenario always gives the same
+// report.
+
+pub module
+
+import ./handover { Address, Buffer, Counts, Delivery, Limits, Refusal, Route }
+import ./simulation/links { InFlight }
+
+pub type Chance = links.Chance
+
+pub type Link = links.Link
+
+// Time passes in steps of this length, as it does on an LTE radio.
+const tick = 1ms
+
+pub type Action =
+  | sleep
+  | wake
+
+  // The phone is off the air for Scenario.retune_time, and then reaches this tower. If it was
+  // already between towers, it changes course. A phone that's asleep arrives asleep.
+  | move_to(u32)
+
+  // A phone that's between towers returns to its old one. Any other phone carries on.
+  | cancel_move
+
+  // Loses the phone's next end marker on this route.
+  | lose_marker(Route)
+
+pub data Event { at: Duration, action: Action, phone: u32 = 0 }
+
+// Phones and towers are numbered from 0. Phone p starts awake at tower p % towers.
+pub data Scenario {
+  events: List<Event>,
+  phones: u32 = 1,
+  towers: u32 = 3,
+  limits: Limits = Limits { slots: 1024, share: 256, stays: 64, marker_timeout: 100ms },
+
+  // The gateway sends each phone a packet of 12 bytes at this interval, until the duration is over.
+  packet_interval: Duration = 2ms,
+  duration: Duration = 1s,
+
+  gateway_link: Link = Link { delay: 5ms },
+  tower_link: Link = Link { delay: 10ms },
+  radio_packets_per_ms: u32 = 8,      // For each tower.
+  forwarded_packets_per_ms: u32 = 8,  // For each tower.
+  retune_time: Duration = 30ms,
+  switch_time: Duration = 10ms,  // From a phone's arrival until the gateway sends to its new tower.
+
+  // A silence is an interruption if it's more than this much longer than the packet interval.
+  tolerance: Duration = 5ms,
+  seed: u64 = 0,
+}
+  where towers > 0
+    and packet_interval > 0s
+    and radio_packets_per_ms > 0
+    and forwarded_packets_per_ms > 0
+
+pub type Cause =
+  | sleep
+  | move
+  | canceled_move
+  | marker_wait  // The phone was on the air, but its next packet was held.
+  | traffic      // None of those: packets were lost or slow, or the radio was busy.
+
+// It runs from the last packet that the phone got before it to the first one after it. One that
+// never ended is measured to the end of the scenario's duration.
+pub data Interruption {
+  phone: u32,
+  cause: Cause,
+  began: Duration,
+  length: Duration,
+  has_ended: Bool,
+}
+
+pub data Report {
+  interruptions: List<Interruption> = [],  // In the order they began.
+  sent: Int = 0,                           // By the gateway.
+  received: Int = 0,                       // By the phones.
+
+  // Packets that reached a phone twice, out of order or with another's payload, as the phones saw
+  // it.
+  faults: Int = 0,
+
+  lost_on_links: Int = 0,
+  still_buffered: Int = 0,  // For phones that never woke.
+  most_slots_for_one_phone: u32 = 0,
+  towers: List<Counts> = [],
+}
+
+pub fn Report.lost_at_towers(self) -> Int { @towers.sum(counts => counts.lost()) }
+
+// Runs until the duration and the events are over, and the network has gone quiet. It fails if a
+// tower needs more stays than the limits allow.
+pub fn run(scenario: Scenario) -> Report fails Refusal {
+  require scenario.events.all(event => is_possible(event, scenario))
+
+  var network = Network.new(scenario), next_event = 0
+  events = scenario.events.sorted_by(event => event.at)
+  loop {
+    while next_event < events.size and events[next_event].at <= network.now {
+      network.act(events[next_event].phone, events[next_event].action)
+      next_event += 1
+    }
+
+    is_busy = network.step()
+    if not is_busy and next_event == events.size { return network.finish() }
+    network.now += tick
+  }
+}
+
+fn is_possible(event: Event, scenario: Scenario) -> Bool {
+  if event.action is :move_to(tower) and tower >= scenario.towers { return false }
+  event.phone < scenario.phones
+}
+
+type Phone {
+  stay: Address,
+  moving_to: Address? = none,
+  gateway_sends_to: Address,
+  is_asleep: Bool = false,
+  markers_to_lose: List<Route> = [],
+  last_received: Int? = none,
+  silent_since: Duration,
+  outage: Cause? = none,   // Why it has been off the air since its last packet.
+  held: Set<Int> = Set(),  // Its packets that a tower has held.
+}
+
+type Packet { to: Address, route: Route, phone: u32, sequence: Int, payload: List<u8> }
+
+// The last three are signaling, which is never lost.
+type Message =
+  | packet(Packet)
+  | end_marker(Address, Route)
+  | phone_arrives(u32, Address)
+  | switch_gateway(u32, Address)
+  | gateway_switched(Address)
+
+type Network {
+  scenario: Scenario,
+  towers: List<Buffer>,
+  phones: List<Phone> = [],
+  phone_of: Map<Address, u32> = Map(),  // For each stay that a phone has moved to.
+  in_flight: InFlight<Message>,
+  report: Report = Report {},
+  next_sequence: Int = 0,
+  now: Duration = 0s,
+}
+
+fn Network.new(scenario: Scenario) -> Network fails Refusal {
+  var network = Network {
+    scenario,
+    towers: List.filled_by(scenario.towers, _ => Buffer.new(scenario.limits)),
+    in_flight: InFlight<Message>.new(scenario.seed),
+  }
+
+  for phone in 0..scenario.phones {
+    tower = phone % scenario.towers
+    stay = Address { tower, stay: network.towers[tower].attach(phone) }
+    network.phones.push(Phone {
+      stay,
+      gateway_sends_to: stay,
+      silent_since: scenario.gateway_link.delay,
+    })
+  }
+
+  network
+}
+
+fn Network.clock(self) -> MonotonicTime { MonotonicTime.distant_past() + @now }
+
+fn Network.act(edit self, number: u32, action: Action) fails Refusal {
+  edit phone = @phones[number]
+  match action {
+    :sleep => {
+      phone.is_asleep = true
+      phone.outage = phone.outage else :sleep
+    }
+    :wake => phone.is_asleep = false
+    :move_to(tower) => {
+      if not phone.is_asleep { phone.outage = :move }
+      @call_off_move(number)
+      @begin_move(number, tower)
+    }
+    :cancel_move => {
+      if phone.moving_to is not none and not phone.is_asleep { phone.outage = :canceled_move }
+      @call_off_move(number)
+    }
+    :lose_marker(route) => phone.markers_to_lose.push(route)
+  }
+
+  @tell_tower(number)
+}
+
+// A phone that's at a tower tells it whether it's awake.
+fn Network.tell_tower(edit self, number: u32) fails Refusal {
+  phone = @phones[number]
+  if phone.moving_to is not none { return }
+  edit tower = @towers[phone.stay.tower]
+  if phone.is_asleep {
+    tower.sleep(phone.stay.stay)
+  } else {
+    tower.wake(phone.stay.stay, phone.last_received)
+  }
+}
+
+fn Network.begin_move(edit self, number: u32, tower: u32) fails Refusal {
+  from = @phones[number].stay
+  to = Address { tower, stay: @towers[tower].prepare_arrival(number) }
+  @towers[from.tower].begin_move(from.stay, to)
+  @phones[number].moving_to = to
+  @phone_of[to] = number
+  @in_flight.schedule(:phone_arrives(number, to), @now + @scenario.retune_time)
+}
+
+fn Network.call_off_move(edit self, number: u32) fails Refusal {
+  from = @phones[number].stay
+  to = @phones[number].moving_to.take() else return
+  @towers[to.tower].cancel_arrival(to.stay)
+  @towers[from.tower].cancel_move(from.stay)
+}
+
+// Runs one tick, and returns whether there may be more to do.
+fn Network.step(edit self) -> Bool fails Refusal {
+  @send_from_gateway()
+  while @in_flight.next_arrival(@now) is some(message) { @handle(message) }
+
+  var is_busy = @now < @scenario.duration
+  for tower in 0..@towers.size {
+    is_busy |= @use_radio(tower)
+    is_busy |= @forward(tower)
+    is_busy |= @towers[tower].next_deadline() is not none
+  }
+
+  is_busy or not @in_flight.is_empty()
+}
+
+fn Network.send_from_gateway(edit self) {
+  loop {
+    due = @scenario.packet_interval * @next_sequence
+    if due > @now or due >= @scenario.duration { return }
+    for phone in 0..@scenario.phones {
+      to = @phones[phone].gateway_sends_to
+      payload = payload_for(phone, @next_sequence)
+      @send_packet(Packet { to, route: :direct, phone, sequence: @next_sequence, payload })
+      @report.sent += 1
+    }
+
+    @next_sequence += 1
+  }
+}
+
+// Each packet's payload is different, so that a phone can tell if it gets the wrong one.
+fn payload_for(phone: u32, sequence: Int) -> List<u8> {
+  concat([phone.le_bytes(), u64(sequence).le_bytes()])
+}
+
+fn Network.link(self, route: Route) -> Link {
+  match route {
+    :direct => @scenario.gateway_link
+    :forwarded => @scenario.tower_link
+  }
+}
+
+fn Network.send_packet(edit self, take packet: Packet) {
+  link = @link(packet.route)
+  if not @in_flight.send(:packet(packet), link, @now) { @report.lost_on_links += 1 }
+}
+
+fn Network.send_marker(edit self, number: u32, to: Address, route: Route) {
+  if @phones[number].markers_to_lose.find(route) is some(position) {
+    _ = @phones[number].markers_to_lose.remove(position)
+  } else {
+    _ = @in_flight.send(:end_marker(to, route), @link(route), @now)
+  }
+}
+
+fn Network.handle(edit self, message: Message) fails Refusal {
+  match message {
+    :packet(packet) => @receive_at_tower(packet)
+    :end_marker(to, route) => @towers[to.tower].receive_marker(to.stay, route, @clock())
+    :phone_arrives(number, stay) => if @phones[number].moving_to == stay {
+      @phones[number].moving_to = none
+      @phones[number].stay = stay
+      @tell_tower(number)
+      @in_flight.schedule(:switch_gateway(number, stay), @now + @scenario.switch_time)
+    }
+    :switch_gateway(number, stay) => {
+      previous = replace(edit @phones[number].gateway_sends_to, stay)
+      @send_marker(number, previous, :direct)
+      @in_flight.schedule(:gateway_switched(previous), @now + @scenario.gateway_link.delay)
+    }
+    :gateway_switched(previous) => @towers[previous.tower].finish_move(previous.stay, @clock())
+  }
+}
+
+fn Network.receive_at_tower(edit self, packet: Packet) {
+  now = @clock()
+  edit tower = @towers[packet.to.tower]
+  verdict = tower.receive(packet.to.stay, packet.route, packet.sequence, packet.payload, now)
+  if verdict is :held { @phones[packet.phone].held.add(packet.sequence) }
+  @report.most_slots_for_one_phone =
+    max(@report.most_slots_for_one_phone, tower.slots_used_by(packet.phone))
+}
+
+// Returns true if the tower used all of this tick's capacity, and so may have more to send.
+fn Network.use_radio(edit self, tower: Int) -> Bool {
+  now = @clock()
+  for _ in 0..@scenario.radio_packets_per_ms {
+    has_sent = @towers[tower].deliver_next(now, packet => {
+      @phones[u32(packet.phone)].hear(packet, @now, @scenario, edit @report)
+    })
+
+    if not has_sent { return false }
+  }
+
+  true
+}
+
+// The same, for the link to other towers.
+fn Network.forward(edit self, tower: Int) -> Bool {
+  now = @clock()
+  for _ in 0..@scenario.forwarded_packets_per_ms {
+    var destination: Address? = none, contents: (Int, List<u8>)? = none
+    _ = @towers[tower].forward_next(now, (to, forward) => {
+      destination = to
+      if forward is :packet(sequence, payload) { contents = (sequence, copy payload) }
+    })
+
+    to = destination else return false
+    phone = @phone_of.get(to) else panic("begin_move recorded each destination")
+    if contents is some((sequence, payload)) {
+      @send_packet(Packet { to, route: :forwarded, phone, sequence, payload })
+    } else {
+      @send_marker(phone, to, :forwarded)
+    }
+  }
+
+  true
+}
+
+fn Phone.hear(edit self, packet: Delivery, now: Duration, scenario: Scenario, edit report: Report) {
+  number = u32(packet.phone)
+  is_stale = @last_received is some(last) and packet.sequence <= last
+  if is_stale or packet.payload != payload_for(number, packet.sequence) { report.faults += 1 }
+  report.received += 1
+
+  was_held = @held.swap_remove(packet.sequence)
+  cause = @outage.take() else if was_held { Cause.marker_wait } else { Cause.traffic }
+  silence = Interruption {
+    phone: number,
+    cause,
+    began: @silent_since,
+    length: now - @silent_since,
+    has_ended: true,
+  }
+
+  if is_noticeable(silence, scenario) { report.interruptions.push(silence) }
+  @silent_since = now
+  @last_received = packet.sequence
+}
+
+fn is_noticeable(silence: Interruption, scenario: Scenario) -> Bool {
+  silence.length > scenario.packet_interval + scenario.tolerance
+}
+
+fn Network.finish(take self) -> Report {
+  var report = take @report
+  for number, phone in @phones {
+    silence = Interruption {
+      phone: u32(number),
+      cause: phone.outage else :traffic,
+      began: phone.silent_since,
+      length: @scenario.duration - phone.silent_since,
+      has_ended: false,
+    }
+
+    if is_noticeable(silence, @scenario) { report.interruptions.push(silence) }
+  }
+
+  report.interruptions.sort_by(interruption => interruption.began)
+  report.still_buffered = @towers.sum(tower => Int(tower.slots_used()))
+  report.towers = @towers.map(tower => tower.counts)
+  report
+}

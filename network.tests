@@ -1,0 +1,64 @@
+// With the defaults, a packet leaves the gateway every 2 ms and reaches its tower 5 ms later. So
+// the last one before an event at 100 ms is heard at 99 ms.
+fn report_for(script: [(Int, Action)]) -> Report {
+  run(Scenario { events: script.map(((ms, action)) => Event { at: ms * 1ms, action }) })
+}
+
+fn Report.summary(self) -> List<(Cause, Int, Int)> {
+  @interruptions.map(gap => (gap.cause, gap.began.ms(), gap.length.ms()))
+}
+
+fn Report.is_lossless(self) -> Bool {
+  @received == @sent and @faults == 0 and @lost_at_towers() == 0 and @still_buffered == 0
+}
+
+test "a phone that stays put isn't interrupted" {
+  report = report_for([])
+  expect report.sent == 500 and report.is_lossless() and report.summary() == []
+}
+
+test "a sleep lasts until the phone wakes, whatever order the events are listed in" {
+  report = report_for([(300, :wake), (100, :sleep)])
+  expect report.is_lossless() and report.summary() == [(:sleep, 99, 201)]
+}
+
+test "a move costs the time to retune" {
+  report = report_for([(100, :move_to(1))])
+  expect report.is_lossless() and report.summary() == [(:move, 99, 31)]
+  expect report.towers.all(counts => counts.marker_timeouts == 0)
+}
+
+// The gateway switches at 140 ms. Its last packet by the old tower is heard at 155 ms, and its
+// first direct one reaches the new tower at 147 ms.
+test "a lost marker adds a wait, which ends at the timeout" {
+  report = report_for([(0, :lose_marker(each(Route.all))), (100, :move_to(1))])
+  expect report.is_lossless() and report.summary() == [(:move, 99, 31), (:marker_wait, 155, 92)]
+}
+
+test "a canceled move costs only the time that the phone was away" {
+  report = report_for([(100, :move_to(1)), (120, :cancel_move)])
+  expect report.is_lossless() and report.summary() == [(:canceled_move, 99, 21)]
+}
+
+test "a change of course starts the retuning again" {
+  report = report_for([(100, :move_to(1)), (120, :move_to(2))])
+  expect report.is_lossless() and report.summary() == [(:move, 99, 51)]
+}
+
+test "a second move may come before the first one's marker, and may go back" {
+  report = report_for([(100, :move_to(1)), (135, :move_to(each(0, 1, 2)))])
+  expect report.is_lossless() and report.summary() == [(:move, 99, 31), (:move, 133, 32)]
+}
+
+test "a phone that never wakes fills its share, and its interruption never ends" {
+  report = report_for([(100, :sleep)])
+  expect report.summary() == [(:sleep, 99, 901)] and not report.interruptions[0].has_ended
+  expect report.still_buffered == 256 and report.most_slots_for_one_phone == 256
+  expect report.received == 48 and report.lost_at_towers() == 500 - 48 - 256
+}
+
+test "a tower with no stay to spare stops the run" {
+  limits = Limits { slots: 8, share: 8, stays: 1, marker_timeout: 1s }
+  events: List<Event> = [Event { at: 0s, action: :move_to(1) }]
+  expect run(Scenario { events, phones: 2, limits }) fails :too_many_stays
+}
