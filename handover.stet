@@ -9,6 +9,7 @@
 
 pub module
 
+import cost
 import ./counts { add_drop }
 import ./phones { Phones, no_packet }
 import ./storage/pool { Chain, Pool }
@@ -206,6 +207,8 @@ pub fn Buffer.finish_move(edit self, id: StayId, now: MonotonicTime) fails Refus
 // The phone is then asleep here, so call wake when it's back, or begin_move to send it somewhere
 // else.
 pub fn Buffer.cancel_move(edit self, id: StayId) fails Refusal {
+  claim cost.steps() <= 20
+
   index = @find(id) else fail :unknown_stay
   edit stay = @stays[index]
   match stay.state {
@@ -420,6 +423,9 @@ fn Buffer.stop_timer(edit self, index: u32) {
 
 // Splices the new traffic on behind what was forwarded.
 fn Buffer.stop_holding(edit self, index: u32) {
+  claim @stays[index].ready.size == old @stays[index].ready.size + old @stays[index].held.size
+  claim cost.steps() <= 20
+
   edit stay = @stays[index]
   @pool.splice(edit stay.ready, edit stay.held)
   stay.is_holding = false
@@ -438,6 +444,13 @@ fn Buffer.end_direct_stream(edit self, index: u32) {
 }
 
 fn Buffer.receive_direct(edit self, index: u32, sequence: Sequence, payload: [u8]) -> Verdict {
+  // New traffic isn't made ready while the stay is holding, and isn't held otherwise.
+  claim if old @stays[index].is_holding {
+    result is not :queued and identical(@stays[index].ready, old @stays[index].ready)
+  } else {
+    result is not :held
+  }
+
   // The gateway has switched to this stay, so the end marker is on its way.
   if @stays[index].is_holding { @start_timer(index) }
 
@@ -458,6 +471,12 @@ fn Buffer.receive_direct(edit self, index: u32, sequence: Sequence, payload: [u8
 }
 
 fn Buffer.receive_forwarded(edit self, index: u32, sequence: Sequence, payload: [u8]) -> Verdict {
+  // Once the wait is over, a forwarded packet is counted as a straggler and is stored nowhere.
+  claim (result == :dropped(:straggler)) == not old @stays[index].is_holding
+  claim if not old @stays[index].is_holding {
+    @counts.stragglers == old @counts.stragglers + 1 and identical(@pool, old @pool)
+  }
+
   if not @stays[index].is_holding { return @drop(:straggler) }
   if not @fits_before_held(@stays[index], sequence) { return @drop(:out_of_order) }
   if payload.size > @limits.slot_size { return @drop(:too_large) }
@@ -500,6 +519,16 @@ fn Buffer.drop(edit self, reason: Drop) -> Verdict {
 // Frees packets from the front of the stay until it comes to one that's new to the phone, and
 // returns the slot that it was in.
 fn Buffer.take_for_radio(edit self, index: u32) -> u32? {
+  // What goes out is later than anything the phone has had, and becomes the packet to beat.
+  spec account_index = old @stays[index].account
+  spec last_before = (old self).phones.account(account_index).last_received
+
+  claim if result is some(slot) {
+    last_before < @pool.sequence(slot) == @phones.account(account_index).last_received
+  } else {
+    @phones.account(account_index).last_received == last_before
+  }
+
   claim never allocates
 
   edit stay = @stays[index]
