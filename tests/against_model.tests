@@ -9,6 +9,7 @@ type Pair { tower: Buffer, model: Model, stays: List<StayId> = [], now: Int = 0 
 const limits = Limits { slots: 7, slot_size: 3, share: 5, stays: 3, marker_timeout: 20ms }
 
 fn Pair.open(edit self, phone: u64, is_moving_in: Bool) {
+  @tower.advance(at(@now))
   expected = @model.open(phone, is_moving_in)
   id = (if is_moving_in { @tower.prepare_arrival(phone) } else { @tower.attach(phone) }) catch e {
     expect expected == e
@@ -24,6 +25,8 @@ fn Pair.open(edit self, phone: u64, is_moving_in: Bool) {
 }
 
 fn Pair.obey(edit self, n: Int, command: Command) -> Refusal? {
+  // The calls that take the time have to notice a timeout for themselves.
+  if command is not :finish_move { @tower.advance(at(@now)) }
   id = @stays[n]
   {
     match command {
@@ -132,7 +135,6 @@ test "a tower agrees with the plain one, whatever it's told and in whatever orde
   var rng = random.new(seed), pair = Pair { tower: Buffer.new(limits), model: Model.new(limits) }
   for step in 0..600 {
     pair.now += rng.below(3)
-    pair.tower.advance(at(pair.now))
     pair.model.advance(pair.now)
     pair.take_step(edit rng, step)
     pair.compare()
