@@ -105,8 +105,12 @@ pub fn run(scenario: Scenario) -> Report fails Refusal {
     }
 
     is_busy = network.step()
-    if not is_busy and next_event == events.size { return network.finish() }
     network.now += tick
+    if not is_busy {
+      // Skip the quiet time, since a timeout or a sleep may last for days.
+      due = network.next_due(events.get(next_event)?.at) else return network.finish()
+      network.now = max(network.now, due.round_up(tick))
+    }
   }
 }
 
@@ -168,7 +172,9 @@ fn Network.new(scenario: Scenario) -> Network fails Refusal {
   network
 }
 
-fn Network.clock(self) -> MonotonicTime { MonotonicTime.distant_past() + @now }
+fn start_of_run() -> MonotonicTime { MonotonicTime.distant_past() }
+
+fn Network.clock(self) -> MonotonicTime { start_of_run() + @now }
 
 fn Network.act(edit self, number: u32, action: Action) fails Refusal {
   edit phone = @phones[number]
@@ -221,7 +227,7 @@ fn Network.call_off_move(edit self, number: u32) fails Refusal {
   @towers[from.tower].cancel_move(from.stay)
 }
 
-// Runs one tick, and returns whether there may be more to do.
+// Runs one tick, and returns whether there may be more to send in the next.
 fn Network.step(edit self) -> Bool fails Refusal {
   @send_from_gateway()
   while @in_flight.next_arrival(@now) is some(message) { @handle(message) }
@@ -230,10 +236,17 @@ fn Network.step(edit self) -> Bool fails Refusal {
   for tower in 0..@towers.size {
     is_busy |= @use_radio(tower)
     is_busy |= @forward(tower)
-    is_busy |= @towers[tower].next_deadline() is not none
   }
 
-  is_busy or not @in_flight.is_empty()
+  is_busy
+}
+
+// The time of the next event, arrival or timeout, if there is one.
+fn Network.next_due(self, next_event: Duration?) -> Duration? {
+  var times = @towers.filter_map(tower => tower.next_deadline().map(due => due - start_of_run()))
+  if @in_flight.next_due() is some(due) { times.push(due) }
+  if next_event is some(due) { times.push(due) }
+  times.min()
 }
 
 fn Network.send_from_gateway(edit self) {

@@ -62,3 +62,18 @@ test "a tower with no stay to spare stops the run" {
   events: List<Event> = [Event { at: 0s, action: :move_to(1) }]
   expect run(Scenario { events, phones: 2, limits }) fails :too_many_stays
 }
+
+test "a sleep or a timeout that lasts for years doesn't take years to simulate" {
+  year = 365 * 24h
+  report = report_for([(900, :sleep), (year.ms(), :wake)])
+  expect report.is_lossless() and report.summary() == [(:sleep, 899, year.ms() - 899)]
+
+  marker_timeout = each(year, Duration.from_ms(Int.max_value()))
+  limits = Limits { slots: 500, share: 500, stays: 1, marker_timeout }
+  events: List<Event> = [
+    Event { at: 0s, action: :lose_marker(:forwarded) },
+    Event { at: 100ms, action: :move_to(1) },
+  ]
+
+  expect run(Scenario { events, limits }).is_lossless()
+}

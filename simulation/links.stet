@@ -19,7 +19,7 @@ pub fn InFlight.new(seed: u64) -> InFlight<M> {
   InFlight { flights: Heap(), launched: 0, rng: random.new(seed) }
 }
 
-pub fn InFlight.is_empty(self) -> Bool { @flights.is_empty() }
+pub fn InFlight.next_due(self) -> Duration? { @flights.peek()?.due }
 
 // Sends a message that's sure to arrive, once and on time.
 pub fn InFlight.schedule(edit self, take message: M, due: Duration) {
