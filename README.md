@@ -82,7 +82,7 @@ Proved:
 - A packet that's taken out for the radio has a higher number than the last one on the phone's account, and the account then records it. That a phone keeps one account at a tower, and that the number carries over to its next tower, are only tested.
 - A phone's account is never charged more than its share. That the charges match the slots really used is only tested.
 - A new packet that arrives while a stay is holding isn't made ready. A forwarded one that arrives at an open stay after that is counted as a straggler, and isn't stored. When the holding ends is only tested.
-- The splices that release held traffic and that cancel a move take a fixed number of steps, however long the chains are.
+- Splicing or freeing a chain changes at most one slot, however long the chain is. That a splice takes constant time is only tested, by test/long_splices.stet.
 
 The compiler also checks that `receive`, `receive_marker`, `advance` and taking a packet out never allocate. Indexes and sums are checked at run time.
 

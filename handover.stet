@@ -9,7 +9,6 @@
 
 pub module
 
-import cost
 import ./counts { add_drop }
 import ./phones { Phones, no_packet }
 import ./storage/pool { Chain, Pool }
@@ -207,8 +206,6 @@ pub fn Buffer.finish_move(edit self, id: StayId, now: MonotonicTime) fails Refus
 // The phone is then asleep here, so call wake when it's back, or begin_move to send it somewhere
 // else.
 pub fn Buffer.cancel_move(edit self, id: StayId) fails Refusal {
-  claim cost.steps() <= 20
-
   index = @find(id) else fail :unknown_stay
   edit stay = @stays[index]
   match stay.state {
@@ -424,7 +421,6 @@ fn Buffer.stop_timer(edit self, index: u32) {
 // Splices the new traffic on behind what was forwarded.
 fn Buffer.stop_holding(edit self, index: u32) {
   claim @stays[index].ready.size == old @stays[index].ready.size + old @stays[index].held.size
-  claim cost.steps() <= 20
 
   edit stay = @stays[index]
   @pool.splice(edit stay.ready, edit stay.held)

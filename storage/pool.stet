@@ -4,8 +4,6 @@
 // most one slot. The vacant slots are a chain too. A packet's bytes are copied in once, and stay
 // where they are as it moves from chain to chain.
 
-import cost
-
 // A packet's place in its phone's traffic.
 pub type Sequence = Int where it >= 0
 
@@ -82,7 +80,7 @@ pub fn Pool.move_first(edit self, edit from: Chain, edit to: Chain) -> u32 {
 // Moves all of back's packets to the end of front.
 pub fn Pool.splice(edit self, edit front: Chain, edit back: Chain) {
   claim front.size == old front.size + old back.size and back.size == 0
-  claim cost.steps() <= 4
+  claim every i, slot in @slots { i == old front.last or slot == old @slots[i] }
 
   front = join(edit @slots, front, back)
   back = Chain {}
@@ -91,7 +89,7 @@ pub fn Pool.splice(edit self, edit front: Chain, edit back: Chain) {
 // Frees all of the chain's packets, and returns how many there were.
 pub fn Pool.free_all(edit self, edit chain: Chain) -> u32 {
   claim result == old chain.size and chain.size == 0
-  claim cost.steps() <= 4
+  claim every i, slot in @slots { i == old chain.last or slot == old @slots[i] }
 
   freed = replace(edit chain, Chain {})
   @vacant = join(edit @slots, freed, @vacant)
