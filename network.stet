@@ -371,7 +371,7 @@ fn Phone.hear(edit self, packet: Delivery, now: Duration, scenario: Scenario, ed
 
   if is_noticeable(silence, scenario) { report.interruptions.push(silence) }
   @silent_since = now
-  @last_received = packet.sequence
+  if not is_stale { @last_received = packet.sequence }
 }
 
 fn is_noticeable(silence: Interruption, scenario: Scenario) -> Bool {

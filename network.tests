@@ -77,3 +77,48 @@ test "a sleep or a timeout that lasts for years doesn't take years to simulate" 
 
   expect run(Scenario { events, limits }).is_lossless()
 }
+
+// The tests of the whole network rely on faults being counted, so these show that they are.
+fn faults_after(sequences: [Int]) -> Int {
+  var network = Network.new(Scenario { events: [] })
+  for sequence in sequences {
+    payload = payload_for(0, sequence)
+    packet = Delivery { phone: 0, sequence, payload }
+    network.phones[0].hear(packet, 0s, network.scenario, edit network.report)
+  }
+
+  network.finish().faults
+}
+
+test "a phone counts each packet that it hears twice or out of order, but not a gap" {
+  expect faults_after([0, 1, 5]) == 0
+  expect faults_after([0, 0]) == 1
+  expect faults_after([0, 2, 1, 3]) == 1
+  expect faults_after([5, 3, 4, 5]) == 3
+}
+
+// Runs a short scenario with no events, from whatever state the network is in.
+fn Network.play_out(take self) -> Report {
+  for _ in 0..50 {
+    _ = @step()
+    @now += tick
+  }
+
+  @finish()
+}
+
+test "a packet that a second tower also delivers shows in the report as a fault" {
+  var network = Network.new(Scenario { events: [], duration: 10ms })
+  stray = network.towers[1].attach(0)
+  network.towers[1].receive(stray, :direct, 0, payload_for(0, 0), start_of_run())
+  report = network.play_out()
+  expect report.sent == 5 and report.received == 6 and report.faults == 1
+}
+
+test "another packet's payload, or another phone's, shows in the report as a fault" {
+  var network = Network.new(Scenario { events: [], duration: 10ms })
+  payload = each(payload_for(0, 1), payload_for(1, 0))
+  network.towers[0].receive(network.phones[0].stay.stay, :direct, 0, payload, start_of_run())
+  report = network.play_out()
+  expect report.sent == 5 and report.received == 5 and report.faults == 1
+}
