@@ -90,10 +90,10 @@ type Stay {
   generation: u32 = 0,
   account: u32 = 0,
   state: State = :closed,
-  forwarded: Chain = Chain.new(),  // Sent to the next tower, but kept in case the move is canceled.
-  ready: Chain = Chain.new(),      // Can go out now.
-  held: Chain = Chain.new(),       // New traffic, all of it later than what's ready.
-  is_holding: Bool = false,        // More forwarded packets may still come.
+  forwarded: Chain,          // Sent to the next tower, but kept in case the move is canceled.
+  ready: Chain,              // Can go out now.
+  held: Chain,               // New traffic, all of it later than what's ready.
+  is_holding: Bool = false,  // More forwarded packets may still come.
 
   // For the old tower's end marker while the stay is holding, and after that for the gateway's.
   deadline: MonotonicTime? = none,
@@ -101,6 +101,14 @@ type Stay {
   last_forwarded: Int = no_packet,
   last_queued: Int = no_packet,  // The highest number from either route.
   was_canceled: Bool = false,    // It was closed by cancel_arrival.
+}
+
+fn Stay.new(index: Size) -> Stay {
+  Stay {
+    forwarded: Chain.new(3 * index + 1),
+    ready: Chain.new(3 * index + 2),
+    held: Chain.new(3 * index + 3),
+  }
 }
 
 pub type Buffer {
@@ -121,6 +129,18 @@ pub type Buffer {
   timers: Queue,
   now: MonotonicTime,
 }
+  claim @stays.size == @limits.stays and @pool.slot_count() == @limits.slots
+
+  // Apart from the vacant one, the pool's chains are just those of the stays.
+  claim @pool.chains.size == 3 * @stays.size + 1
+  claim every index, stay in @stays {
+    stay.forwarded.number == 3 * index + 1
+      and stay.ready.number == 3 * index + 2
+      and stay.held.number == 3 * index + 3
+  }
+  claim every stay in @stays {
+    @pool.has(stay.forwarded) and @pool.has(stay.ready) and @pool.has(stay.held)
+  }
 
 // Reserves all of the memory that the buffer needs.
 pub fn Buffer.new(limits: Limits) -> Buffer {
@@ -130,9 +150,9 @@ pub fn Buffer.new(limits: Limits) -> Buffer {
   Buffer {
     limits,
     counts: Counts {},
-    pool: Pool.new(limits.slots, limits.slot_size),
+    pool: Pool.new(limits.slots, limits.slot_size, chain_count: 3 * Int(limits.stays)),
     phones: Phones.new(limits.stays, limits.share),
-    stays: List.filled(limits.stays, Stay {}),
+    stays: List.filled_by(limits.stays, index => Stay.new(index)),
     vacant_stays,
     to_deliver: Queue.new(limits.stays),
     to_forward: Queue.new(limits.stays),
@@ -143,14 +163,14 @@ pub fn Buffer.new(limits: Limits) -> Buffer {
 
 // Opens a stay for a phone that has just joined the network here, and is awake.
 pub fn Buffer.attach(edit self, phone: u64) -> StayId fails Refusal {
-  @open(phone, Stay { state: :awake })
+  @open(phone, :awake, is_holding: false)
 }
 
 // Opens a stay for a phone that's about to move here. Give the id to its old tower, and call wake
 // when the phone arrives. New traffic is held until the old tower's end marker comes, or until the
 // timeout has passed since the first new packet.
 pub fn Buffer.prepare_arrival(edit self, phone: u64) -> StayId fails Refusal {
-  @open(phone, Stay { state: :asleep, is_holding: true })
+  @open(phone, :asleep, is_holding: true)
 }
 
 // Closes the stay of a phone that has left the network. Whatever it had waiting is lost.
@@ -215,7 +235,7 @@ pub fn Buffer.cancel_move(edit self, id: StayId) fails Refusal {
   }
 
   @pool.splice(edit stay.forwarded, edit stay.ready)
-  swap(edit stay.forwarded, edit stay.ready)
+  @pool.splice(edit stay.ready, edit stay.forwarded)
   @set_state(index, :asleep)
 }
 
@@ -352,12 +372,22 @@ fn Buffer.reason_for_closed(self, id: StayId, route: Route) -> Drop {
   if is_spare { :canceled } else { :straggler }
 }
 
-fn Buffer.open(edit self, phone: u64, stay: Stay) -> StayId fails Refusal {
+fn Buffer.open(edit self, phone: u64, state: State, is_holding: Bool) -> StayId fails Refusal {
   index = @vacant_stays.pop() else fail :too_many_stays
+  vacant = @stays[index]
 
   // No packet is in flight for as long as it takes to reuse one entry 2^32 times.
-  generation = @stays[index].generation +% 1
-  @stays[index] = Stay { ..stay, generation, account: @phones.add_stay(phone) }
+  generation = vacant.generation +% 1
+  @stays[index] = Stay {
+    forwarded: vacant.forwarded,
+    ready: vacant.ready,
+    held: vacant.held,
+    state,
+    is_holding,
+    generation,
+    account: @phones.add_stay(phone),
+  }
+
   StayId { index, generation }
 }
 

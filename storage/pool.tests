@@ -13,7 +13,7 @@ fn Pool.packets_of(self, chain: Chain) -> List<(Int, List<u8>)> {
 }
 
 test "a splice keeps both chains' order, and writes one link" {
-  var pool = Pool.new(2000, 1), front = Chain.new(), back = Chain.new()
+  var pool = Pool.new(2000, 1, chain_count: 2), front = Chain.new(1), back = Chain.new(2)
   for n in 0..1000 {
     pool.push(edit front, n, [])
     pool.push(edit back, 1000 + n, [])
@@ -30,7 +30,7 @@ type PayloadSize = Int where 0 <= it <= 3
 type Step = push(PayloadSize) | free_first | move_first | splice | free_all | swap_chains
 
 test "chains behave like lists, and each slot is in exactly one" (steps: List<Step>) {
-  var pool = Pool.new(5, 3), a = Chain.new(), b = Chain.new()
+  var pool = Pool.new(5, 3, chain_count: 2), a = Chain.new(1), b = Chain.new(2)
   var list_a = List<(Int, List<u8>)>(), list_b = List<(Int, List<u8>)>()
   for n, step in steps {
     match step {
