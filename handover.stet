@@ -111,6 +111,19 @@ fn Stay.new(index: Size) -> Stay {
   }
 }
 
+spec fn Stay.is_open(self) -> Bool { @state is not :closed }
+
+spec fn Stay.size(self) -> Int { @forwarded.size + @ready.size + @held.size }
+
+// Whether it has a packet or its end marker to send to the next tower.
+spec fn Stay.can_forward(self) -> Bool {
+  if @ready.size > 0 {
+    @state is :leaving(_) | :left(_) | :ending(_)
+  } else {
+    @state is :ending(_) and not @is_holding
+  }
+}
+
 pub type Buffer {
   pub readonly limits: Limits,
   pub readonly counts: Counts,
@@ -142,10 +155,31 @@ pub type Buffer {
     @pool.has(stay.forwarded) and @pool.has(stay.ready) and @pool.has(stay.held)
   }
 
+  // No slot leaks: a chain has packets only while they have a way out of it.
+  claim every stay in @stays {
+    (stay.is_open() or stay.size() == 0)
+      and (stay.is_holding or stay.held.size == 0)
+      and (stay.state is :leaving(_) or stay.forwarded.size == 0)
+  }
+
+  // Each queue has only stays that belong in it, and every closed stay can be reused.
+  claim @vacant_stays.ends == @stays.size and @timers.ends == @stays.size
+  claim @to_deliver.ends == @stays.size and @to_forward.ends == @stays.size
+  claim every index, stay in @stays { @vacant_stays.has(index) == not stay.is_open() }
+  claim every index, stay in @stays { not @to_deliver.has(index) or stay.state is :awake }
+  claim every index, stay in @stays { not @to_forward.has(index) or stay.can_forward() }
+  claim every index, stay in @stays { @timers.has(index) == (stay.deadline is not none) }
+  claim every stay in @stays { stay.is_open() or stay.deadline is none }
+
 // Reserves all of the memory that the buffer needs.
 pub fn Buffer.new(limits: Limits) -> Buffer {
   var vacant_stays = Queue.new(limits.stays)
-  for index in 0..limits.stays { vacant_stays.add(index) }
+  for index in 0..limits.stays {
+    invariant vacant_stays.ends == limits.stays
+      and every added in 0..index { vacant_stays.has(added) }
+
+    vacant_stays.add(index)
+  }
 
   Buffer {
     limits,
@@ -359,6 +393,8 @@ pub fn Buffer.slots_used(self) -> u32 { @limits.slots - @pool.vacant_slots() }
 // Counts all of the phone's stays here.
 pub fn Buffer.slots_used_by(self, phone: u64) -> u32 { @phones.slots_used(phone) }
 
+spec fn Buffer.is_open(self, index: u32) -> Bool { index < @stays.size and @stays[index].is_open() }
+
 // Returns the index of a stay that's open.
 fn Buffer.find(self, id: StayId) -> u32? {
   stay = try @stays.get(id.index)
@@ -373,6 +409,8 @@ fn Buffer.reason_for_closed(self, id: StayId, route: Route) -> Drop {
 }
 
 fn Buffer.open(edit self, phone: u64, state: State, is_holding: Bool) -> StayId fails Refusal {
+  proved require state is not :closed
+
   index = @vacant_stays.pop() else fail :too_many_stays
   vacant = @stays[index]
 
@@ -393,6 +431,7 @@ fn Buffer.open(edit self, phone: u64, state: State, is_holding: Bool) -> StayId 
 
 // Empties all of the stay's chains, and returns how many packets they had.
 fn Buffer.free_packets(edit self, index: u32) -> u32 {
+  @to_forward.remove(index)
   edit stay = @stays[index]
   var freed = @pool.free_all(edit stay.forwarded)
   freed += @pool.free_all(edit stay.ready)
@@ -409,15 +448,22 @@ fn Buffer.hand_over(edit self, index: u32) {
   @counts.handed_over += freed
 }
 
-// The stay's chains have to be empty.
 fn Buffer.close(edit self, index: u32) {
-  @set_state(index, :closed)
+  proved require @is_open(index), @stays[index].size() == 0
+
   @stop_timer(index)
+  @stays[index].state = :closed
+  @to_deliver.remove(index)
+  @to_forward.remove(index)
   @phones.remove_stay(@stays[index].account)
   @vacant_stays.add(index)
 }
 
 fn Buffer.set_state(edit self, index: u32, state: State) {
+  proved require @is_open(index), state is not :closed
+  proved require state is :leaving(_) or @stays[index].forwarded.size == 0
+  proved require state is :ending(_) or @stays[index].state is not :ending(_)
+
   @stays[index].state = state
   if state is not :awake { @to_deliver.remove(index) }
   if state.destination() is none { @to_forward.remove(index) }
@@ -438,6 +484,8 @@ fn Buffer.schedule(edit self, index: u32) {
 
 // A timer that's already running isn't extended.
 fn Buffer.start_timer(edit self, index: u32) {
+  proved require @is_open(index)
+
   if @stays[index].deadline is not none { return }
   @stays[index].deadline = @now + @limits.marker_timeout
   @timers.add(index)
@@ -470,6 +518,8 @@ fn Buffer.end_direct_stream(edit self, index: u32) {
 }
 
 fn Buffer.receive_direct(edit self, index: u32, sequence: Sequence, payload: [u8]) -> Verdict {
+  proved require @is_open(index)
+
   // New traffic isn't made ready while the stay is holding, and isn't held otherwise.
   claim if old @stays[index].is_holding {
     result is not :queued and identical(@stays[index].ready, old @stays[index].ready)
@@ -497,6 +547,8 @@ fn Buffer.receive_direct(edit self, index: u32, sequence: Sequence, payload: [u8
 }
 
 fn Buffer.receive_forwarded(edit self, index: u32, sequence: Sequence, payload: [u8]) -> Verdict {
+  proved require @is_open(index)
+
   // Once the wait is over, a forwarded packet is counted as a straggler and is stored nowhere.
   claim (result == :dropped(:straggler)) == not old @stays[index].is_holding
   claim if not old @stays[index].is_holding {
@@ -545,6 +597,8 @@ fn Buffer.drop(edit self, reason: Drop) -> Verdict {
 // Frees packets from the front of the stay until it comes to one that's new to the phone, and
 // returns the slot that it was in.
 fn Buffer.take_for_radio(edit self, index: u32) -> u32? {
+  proved require @is_open(index), @stays[index].state is :awake
+
   // What goes out is later than anything the phone has had, and becomes the packet to beat.
   spec account_index = old @stays[index].account
   spec last_before = (old self).phones.account(account_index).last_received
@@ -576,11 +630,19 @@ fn Buffer.take_for_radio(edit self, index: u32) -> u32? {
 
 // Takes the packet at the front of the stay, and returns its slot.
 fn Buffer.take_for_forwarding(edit self, index: u32) -> u32 {
+  proved require @is_open(index), not @to_forward.has(index)
   claim never allocates
 
   edit stay = @stays[index]
-  slot = @pool.move_first(edit stay.ready, edit stay.forwarded)
-  if stay.state is not :leaving(_) { @hand_over(index) }
+  slot = if stay.state is :leaving(_) {
+    @pool.move_first(edit stay.ready, edit stay.forwarded)
+  } else {
+    // The move can't be canceled now, so the packet isn't kept.
+    @phones.account(stay.account).refund(1)
+    @counts.handed_over += 1
+    @pool.free_first(edit stay.ready)
+  }
+
   @schedule(index)
   slot
 }

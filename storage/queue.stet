@@ -32,6 +32,10 @@ spec fn are_linked(links: [Link], earlier: u32, later: u32) -> Bool {
     and links[later].previous == earlier
 }
 
+pub spec fn Queue.has(self, number: Int) -> Bool {
+  0 <= number < @ends and @members.has(u32(number))
+}
+
 // Makes an empty queue for the numbers below the limit.
 pub fn Queue.new(limit: u32) -> Queue {
   claim result.ends == limit and result.members.size == 0
