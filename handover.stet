@@ -10,7 +10,7 @@
 pub module
 
 import ./counts { add_drop }
-import ./phones { Phones, no_packet }
+import ./phones { Account, Phones, no_packet }
 import ./storage/pool { Chain, Pool }
 import ./storage/queue { Queue }
 
@@ -113,6 +113,8 @@ fn Stay.new(index: Size) -> Stay {
 
 spec fn Stay.is_open(self) -> Bool { @state is not :closed }
 
+spec fn Stay.is_on(self, account: Int) -> Bool { @is_open() and @account == account }
+
 spec fn Stay.size(self) -> Int { @forwarded.size + @ready.size + @held.size }
 
 // Whether it has a packet or its end marker to send to the next tower.
@@ -171,6 +173,20 @@ pub type Buffer {
   claim every index, stay in @stays { @timers.has(index) == (stay.deadline is not none) }
   claim every stay in @stays { stay.is_open() or stay.deadline is none }
 
+  // An account is charged for just the slots that its stays' chains hold, and its share is the one
+  // in the limits.
+  claim @phones.share == @limits.share
+  claim every stay in @stays {
+    not stay.is_open()
+      or (stay.account < @phones.accounts.size and @phones.accounts[stay.account].stays > 0)
+  }
+  claim every index, account in @phones.accounts {
+    account.stays == @stays.count(stay => stay.is_on(index))
+  }
+  claim every index, account in @phones.accounts {
+    account.slots_used == @stays.sum(stay => if stay.is_on(index) { stay.size() } else { 0 })
+  }
+
 // Reserves all of the memory that the buffer needs.
 pub fn Buffer.new(limits: Limits) -> Buffer {
   var vacant_stays = Queue.new(limits.stays)
@@ -226,7 +242,7 @@ pub fn Buffer.sleep(edit self, id: StayId) fails Refusal {
 pub fn Buffer.wake(edit self, id: StayId, last_received: Sequence?) fails Refusal {
   index = @find(id) else fail :unknown_stay
   if @stays[index].state.destination() is not none { fail :moving }
-  if last_received is some(last) { _ = @phones.account(@stays[index].account).try_advance(last) }
+  if last_received is some(last) { _ = @phones.try_advance(@stays[index].account, last) }
   @set_state(index, :awake)
 }
 
@@ -391,7 +407,22 @@ pub fn Buffer.backlog(self, id: StayId) -> Backlog? {
 pub fn Buffer.slots_used(self) -> u32 { @limits.slots - @pool.vacant_slots() }
 
 // Counts all of the phone's stays here.
-pub fn Buffer.slots_used_by(self, phone: u64) -> u32 { @phones.slots_used(phone) }
+pub fn Buffer.slots_used_by(self, phone: u64) -> u32 {
+  // The chains of a phone's stays never have more slots between them than its share.
+  claim result == @stays.sum(stay => if @is_for(stay, phone) { @slots_of(stay).size } else { 0 })
+  claim result <= @limits.share
+
+  @phones.slots_used(phone)
+}
+
+spec fn Buffer.is_for(self, stay: Stay, phone: u64) -> Bool {
+  stay.is_open() and @phones.accounts.get(stay.account) is some(account) and account.phone == phone
+}
+
+// All of a stay's slots, from its earliest packet to its latest.
+spec fn Buffer.slots_of(self, stay: Stay) -> [u32] {
+  @pool.slots_in(stay.forwarded) + @pool.slots_in(stay.ready) + @pool.slots_in(stay.held)
+}
 
 spec fn Buffer.is_open(self, index: u32) -> Bool { index < @stays.size and @stays[index].is_open() }
 
@@ -436,7 +467,7 @@ fn Buffer.free_packets(edit self, index: u32) -> u32 {
   var freed = @pool.free_all(edit stay.forwarded)
   freed += @pool.free_all(edit stay.ready)
   freed += @pool.free_all(edit stay.held)
-  @phones.account(stay.account).refund(freed)
+  @phones.refund(stay.account, freed)
   freed
 }
 
@@ -444,7 +475,7 @@ fn Buffer.free_packets(edit self, index: u32) -> u32 {
 fn Buffer.hand_over(edit self, index: u32) {
   edit stay = @stays[index]
   freed = @pool.free_all(edit stay.forwarded)
-  @phones.account(stay.account).refund(freed)
+  @phones.refund(stay.account, freed)
   @counts.handed_over += freed
 }
 
@@ -532,7 +563,9 @@ fn Buffer.receive_direct(edit self, index: u32, sequence: Sequence, payload: [u8
 
   if sequence <= @stays[index].last_queued { return @drop(:out_of_order) }
   if payload.size > @limits.slot_size { return @drop(:too_large) }
-  if @charge_slot(@stays[index].account) is some(shortage) { return @drop(shortage) }
+  if charge_slot(edit @phones, @stays[index].account, @pool) is some(shortage) {
+    return @drop(shortage)
+  }
 
   edit stay = @stays[index]
   stay.last_queued = sequence
@@ -558,7 +591,7 @@ fn Buffer.receive_forwarded(edit self, index: u32, sequence: Sequence, payload: 
   if not @stays[index].is_holding { return @drop(:straggler) }
   if not @fits_before_held(@stays[index], sequence) { return @drop(:out_of_order) }
   if payload.size > @limits.slot_size { return @drop(:too_large) }
-  if @charge_slot(@stays[index].account) is some(shortage) {
+  if charge_slot(edit @phones, @stays[index].account, @pool) is some(shortage) {
     if @stays[index].held.is_empty() { return @drop(shortage) }
 
     // It takes the slot of the oldest held packet. Otherwise new traffic, which can't go out yet,
@@ -582,10 +615,10 @@ fn Buffer.fits_before_held(self, stay: Stay, sequence: Sequence) -> Bool {
 }
 
 // Counts a slot against a phone's share, or returns why it can't have one.
-fn Buffer.charge_slot(edit self, account: u32) -> Drop? {
-  if not @phones.account(account).try_charge() { return :over_share }
-  if @pool.vacant_slots() > 0 { return none }
-  @phones.account(account).refund(1)
+fn charge_slot(edit phones: Phones, account: u32, pool: Pool) -> Drop? {
+  if not phones.try_charge(account) { return :over_share }
+  if pool.vacant_slots() > 0 { return none }
+  phones.refund(account, 1)
   :pool_full
 }
 
@@ -612,11 +645,10 @@ fn Buffer.take_for_radio(edit self, index: u32) -> u32? {
   claim never allocates
 
   edit stay = @stays[index]
-  edit account = @phones.account(stay.account)
   while not stay.ready.is_empty() {
     slot = @pool.free_first(edit stay.ready)
-    account.refund(1)
-    if account.try_advance(@pool.sequence(slot)) {
+    @phones.refund(stay.account, 1)
+    if @phones.try_advance(stay.account, @pool.sequence(slot)) {
       @counts.delivered += 1
       @schedule(index)
       return slot
@@ -638,7 +670,7 @@ fn Buffer.take_for_forwarding(edit self, index: u32) -> u32 {
     @pool.move_first(edit stay.ready, edit stay.forwarded)
   } else {
     // The move can't be canceled now, so the packet isn't kept.
-    @phones.account(stay.account).refund(1)
+    @phones.refund(stay.account, 1)
     @counts.handed_over += 1
     @pool.free_first(edit stay.ready)
   }

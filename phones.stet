@@ -11,12 +11,12 @@ pub type Account {
   pub readonly share: u32,
   pub readonly slots_used: u32,
   pub readonly last_received: Int,
-  stays: u32,
+  pub readonly stays: u32,
 }
   claim @slots_used <= @share
 
 // Counts one more slot against the phone, or returns false if it has used its share.
-pub fn Account.try_charge(edit self) -> Bool {
+fn Account.try_charge(edit self) -> Bool {
   claim result == (old @slots_used < @share)
   claim @slots_used == old @slots_used + Int(result)
 
@@ -25,10 +25,10 @@ pub fn Account.try_charge(edit self) -> Bool {
   true
 }
 
-pub fn Account.refund(edit self, slots: u32) { @slots_used -= slots }
+fn Account.refund(edit self, slots: u32) { @slots_used -= slots }
 
 // Records that the phone has a packet. Returns false if it already had that one or a later one.
-pub fn Account.try_advance(edit self, sequence: Sequence) -> Bool {
+fn Account.try_advance(edit self, sequence: Sequence) -> Bool {
   claim result == (sequence > old @last_received)
   claim @last_received == max(old @last_received, sequence)
 
@@ -37,7 +37,24 @@ pub fn Account.try_advance(edit self, sequence: Sequence) -> Bool {
   true
 }
 
-pub type Phones { accounts: List<Account>, vacant: List<u32>, by_phone: Map<u64, u32>, share: u32 }
+pub type Phones {
+  pub readonly accounts: List<Account>,
+  vacant: List<u32>,
+  pub readonly by_phone: Map<u64, u32>,
+  pub readonly share: u32,
+}
+  claim every account in @accounts { account.share == @share }
+
+  // A phone that has stays has one account, and any other phone has none.
+  claim every index, account in @accounts {
+    account.stays == 0 or (@by_phone.get(account.phone) is some(found) and found == index)
+  }
+  claim every phone, index in @by_phone {
+    index < @accounts.size and @accounts[index].phone == phone and @accounts[index].stays > 0
+  }
+
+  claim every index in @vacant { index < @accounts.size and @accounts[index].stays == 0 }
+  claim @vacant.all_distinct(index => index)
 
 pub fn Phones.new(max_phones: u32, share: u32) -> Phones {
   var phones = Phones { accounts: [], vacant: [], by_phone: Map(), share }
@@ -47,7 +64,15 @@ pub fn Phones.new(max_phones: u32, share: u32) -> Phones {
   phones
 }
 
-pub fn Phones.account(self, index: u32) -> edit Account { @accounts[index] }
+pub fn Phones.account(self, index: u32) -> read Account { @accounts[index] }
+
+pub fn Phones.try_charge(edit self, index: u32) -> Bool { @accounts[index].try_charge() }
+
+pub fn Phones.refund(edit self, index: u32, slots: u32) { @accounts[index].refund(slots) }
+
+pub fn Phones.try_advance(edit self, index: u32, sequence: Sequence) -> Bool {
+  @accounts[index].try_advance(sequence)
+}
 
 pub fn Phones.slots_used(self, phone: u64) -> u32 {
   if @by_phone.get(phone) is some(index) { @accounts[index].slots_used } else { 0 }

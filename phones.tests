@@ -2,11 +2,11 @@ test "a phone's stays share one account, which lasts as long as any of them" {
   var phones = Phones.new(2, share: 2)
   first = phones.add_stay(7)
   expect phones.add_stay(7) == first and phones.add_stay(8) != first
-  expect phones.account(first).try_charge() and phones.account(first).try_charge()
-  expect not phones.account(first).try_charge()
+  expect phones.try_charge(first) and phones.try_charge(first)
+  expect not phones.try_charge(first)
   phones.remove_stay(first)
   expect phones.slots_used(7) == 2 and phones.slots_used(8) == 0
-  phones.account(first).refund(2)
+  phones.refund(first, 2)
   phones.remove_stay(first)
   expect phones.add_stay(9) == first and phones.accounts.size == 2
 }
@@ -14,7 +14,8 @@ test "a phone's stays share one account, which lasts as long as any of them" {
 test "a reused account remembers nothing of its last phone" {
   var phones = Phones.new(1, share: 2)
   index = phones.add_stay(7)
-  expect phones.account(index).try_advance(5) and not phones.account(index).try_advance(5)
+  expect phones.try_advance(index, 5) and not phones.try_advance(index, 5)
   phones.remove_stay(index)
-  expect phones.account(phones.add_stay(8)).try_advance(0)
+  reused = phones.add_stay(8)
+  expect phones.try_advance(reused, 0)
 }
