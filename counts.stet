@@ -42,6 +42,20 @@ pub fn Counts.lost(self) -> Int {
   @stragglers + @over_share + @pool_full + @too_large + @discarded
 }
 
+// The packets that have left the pool, or never got in.
+pub spec fn Counts.settled(self) -> Int {
+  @delivered
+    + @handed_over
+    + @already_received
+    + @discarded
+    + @stragglers
+    + @over_share
+    + @pool_full
+    + @too_large
+    + @out_of_order
+    + @canceled
+}
+
 pub fn add_drop(edit counts: Counts, reason: Drop) {
   match reason {
     :straggler => counts.stragglers += 1

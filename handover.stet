@@ -187,6 +187,11 @@ pub type Buffer {
     account.slots_used == @stays.sum(stay => if stay.is_on(index) { stay.size() } else { 0 })
   }
 
+  // Each packet that was passed to receive is either in a slot or counted once.
+  claim @counts.received == @counts.settled() + @limits.slots - @pool.vacant_slots()
+  claim @stays.sum(stay => stay.size()) + @pool.vacant_slots() == @limits.slots
+  claim every pub method except [receive] { @counts.received == old @counts.received }
+
 // Reserves all of the memory that the buffer needs.
 pub fn Buffer.new(limits: Limits) -> Buffer {
   var vacant_stays = Queue.new(limits.stays)
@@ -226,8 +231,7 @@ pub fn Buffer.prepare_arrival(edit self, phone: u64) -> StayId fails Refusal {
 // Closes the stay of a phone that has left the network. Whatever it had waiting is lost.
 pub fn Buffer.detach(edit self, id: StayId) fails Refusal {
   index = @find(id) else fail :unknown_stay
-  @counts.discarded += @free_packets(index)
-  @close(index)
+  @abandon(index)
 }
 
 // Keeps the phone's packets until it wakes. Use this too when a phone is out of reach.
@@ -294,9 +298,8 @@ pub fn Buffer.cancel_move(edit self, id: StayId) fails Refusal {
 pub fn Buffer.cancel_arrival(edit self, id: StayId) fails Refusal {
   index = @find(id) else fail :unknown_stay
   if not @stays[index].is_holding or @stays[index].deadline is not none { fail :too_late }
-  @counts.canceled += @free_packets(index)
   @stays[index].was_canceled = true
-  @close(index)
+  @abandon(index)
 }
 
 // Takes in a packet, and copies its payload into the pool. A packet that's dropped is counted.
@@ -308,10 +311,10 @@ pub fn Buffer.receive(
   payload: [u8],
   now: MonotonicTime,
 ) -> ignorable Verdict {
+  claim @counts.received == old @counts.received + 1
   claim never allocates
 
   @advance(now)
-  @counts.received += 1
   index = @find(id) else return @drop(@reason_for_closed(id, route))
   match route {
     :direct => @receive_direct(index, sequence, payload)
@@ -460,15 +463,18 @@ fn Buffer.open(edit self, phone: u64, state: State, is_holding: Bool) -> StayId 
   StayId { index, generation }
 }
 
-// Empties all of the stay's chains, and returns how many packets they had.
-fn Buffer.free_packets(edit self, index: u32) -> u32 {
+// Frees and counts all of the stay's packets, and closes it.
+fn Buffer.abandon(edit self, index: u32) {
+  proved require @is_open(index)
+
   @to_forward.remove(index)
   edit stay = @stays[index]
   var freed = @pool.free_all(edit stay.forwarded)
   freed += @pool.free_all(edit stay.ready)
   freed += @pool.free_all(edit stay.held)
   @phones.refund(stay.account, freed)
-  freed
+  if stay.was_canceled { @counts.canceled += freed } else { @counts.discarded += freed }
+  @close(index)
 }
 
 // Frees the packets that were kept in case the move was canceled.
@@ -567,6 +573,7 @@ fn Buffer.receive_direct(edit self, index: u32, sequence: Sequence, payload: [u8
     return @drop(shortage)
   }
 
+  @counts.received += 1
   edit stay = @stays[index]
   stay.last_queued = sequence
   if stay.is_holding {
@@ -600,6 +607,7 @@ fn Buffer.receive_forwarded(edit self, index: u32, sequence: Sequence, payload: 
     add_drop(edit @counts, shortage)
   }
 
+  @counts.received += 1
   edit stay = @stays[index]
   stay.last_forwarded = sequence
   stay.last_queued = max(stay.last_queued, sequence)
@@ -623,6 +631,7 @@ fn charge_slot(edit phones: Phones, account: u32, pool: Pool) -> Drop? {
 }
 
 fn Buffer.drop(edit self, reason: Drop) -> Verdict {
+  @counts.received += 1
   add_drop(edit @counts, reason)
   :dropped(reason)
 }
