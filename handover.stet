@@ -111,21 +111,6 @@ fn Stay.new(index: Size) -> Stay {
   }
 }
 
-spec fn Stay.is_open(self) -> Bool { @state is not :closed }
-
-spec fn Stay.is_on(self, account: Int) -> Bool { @is_open() and @account == account }
-
-spec fn Stay.size(self) -> Int { @forwarded.size + @ready.size + @held.size }
-
-// Whether it has a packet or its end marker to send to the next tower.
-spec fn Stay.can_forward(self) -> Bool {
-  if @ready.size > 0 {
-    @state is :leaving(_) | :left(_) | :ending(_)
-  } else {
-    @state is :ending(_) and not @is_holding
-  }
-}
-
 pub type Buffer {
   pub readonly limits: Limits,
   pub readonly counts: Counts,
@@ -418,17 +403,6 @@ pub fn Buffer.slots_used_by(self, phone: u64) -> u32 {
   @phones.slots_used(phone)
 }
 
-spec fn Buffer.is_for(self, stay: Stay, phone: u64) -> Bool {
-  stay.is_open() and @phones.accounts.get(stay.account) is some(account) and account.phone == phone
-}
-
-// All of a stay's slots, from its earliest packet to its latest.
-spec fn Buffer.slots_of(self, stay: Stay) -> [u32] {
-  @pool.slots_in(stay.forwarded) + @pool.slots_in(stay.ready) + @pool.slots_in(stay.held)
-}
-
-spec fn Buffer.is_open(self, index: u32) -> Bool { index < @stays.size and @stays[index].is_open() }
-
 // Returns the index of a stay that's open.
 fn Buffer.find(self, id: StayId) -> u32? {
   stay = try @stays.get(id.index)
@@ -692,3 +666,31 @@ fn Buffer.delivery(self, index: u32, slot: u32) -> Delivery {
   phone = @phones.account(@stays[index].account).phone
   Delivery { phone, sequence: @pool.sequence(slot), payload: @pool.payload(slot) }
 }
+
+// The claims above are written in these terms.
+
+spec fn Stay.is_open(self) -> Bool { @state is not :closed }
+
+spec fn Stay.is_on(self, account: Int) -> Bool { @is_open() and @account == account }
+
+spec fn Stay.size(self) -> Int { @forwarded.size + @ready.size + @held.size }
+
+// Whether it has a packet or its end marker to send to the next tower.
+spec fn Stay.can_forward(self) -> Bool {
+  if @ready.size > 0 {
+    @state is :leaving(_) | :left(_) | :ending(_)
+  } else {
+    @state is :ending(_) and not @is_holding
+  }
+}
+
+spec fn Buffer.is_for(self, stay: Stay, phone: u64) -> Bool {
+  stay.is_open() and @phones.accounts.get(stay.account) is some(account) and account.phone == phone
+}
+
+// All of a stay's slots, from its earliest packet to its latest.
+spec fn Buffer.slots_of(self, stay: Stay) -> [u32] {
+  @pool.slots_in(stay.forwarded) + @pool.slots_in(stay.ready) + @pool.slots_in(stay.held)
+}
+
+spec fn Buffer.is_open(self, index: u32) -> Bool { index < @stays.size and @stays[index].is_open() }
