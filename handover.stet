@@ -177,6 +177,29 @@ pub type Buffer {
   claim @stays.sum(stay => stay.size()) + @pool.vacant_slots() == @limits.slots
   claim every pub method except [receive] { @counts.received == old @counts.received }
 
+  // Held traffic always has a deadline, which is at most the timeout away. The first timer is the
+  // soonest.
+  claim every stay in @stays { stay.held.size == 0 or stay.deadline is not none }
+  claim every stay in @stays {
+    if stay.deadline is some(due) { due <= @now + @limits.marker_timeout }
+  }
+  claim every j in 0..@timers.members.size {
+    every i in 0..j {
+      due_at(@stays, @timers.members[i]) <= due_at(@stays, @timers.members[j])
+    }
+  }
+
+  // Only the caller's time moves the clock.
+  claim every pub method except [
+    advance,
+    finish_move,
+    receive,
+    receive_marker,
+    deliver_next,
+    deliver_to,
+    forward_next,
+  ] { @now == old @now }
+
 // Reserves all of the memory that the buffer needs.
 pub fn Buffer.new(limits: Limits) -> Buffer {
   var vacant_stays = Queue.new(limits.stays)
@@ -248,6 +271,8 @@ pub fn Buffer.begin_move(edit self, id: StayId, to: Address) fails Refusal {
 // too, but it may be lost, and after this call the stay will close even without it. The marker may
 // also come first, so a stay that has already closed is no error.
 pub fn Buffer.finish_move(edit self, id: StayId, now: MonotonicTime) fails Refusal {
+  claim @now == max(old @now, now)
+
   @advance(now)
   index = @find(id) else return
   match @stays[index].state {
@@ -296,6 +321,7 @@ pub fn Buffer.receive(
   payload: [u8],
   now: MonotonicTime,
 ) -> ignorable Verdict {
+  claim @now == max(old @now, now)
   claim @counts.received == old @counts.received + 1
   claim never allocates
 
@@ -309,6 +335,7 @@ pub fn Buffer.receive(
 
 // Takes in an end marker. One that's repeated, late or unexpected does nothing.
 pub fn Buffer.receive_marker(edit self, id: StayId, route: Route, now: MonotonicTime) {
+  claim @now == max(old @now, now)
   claim never allocates
 
   @advance(now)
@@ -322,6 +349,7 @@ pub fn Buffer.receive_marker(edit self, id: StayId, route: Route, now: Monotonic
 // Ends the waits that have run out. Every call that takes the time does this first. A time that's
 // earlier than one before it counts as that one, since the buffer's clock never goes back.
 pub fn Buffer.advance(edit self, now: MonotonicTime) {
+  claim @has_reached(max(old @now, now))
   claim never allocates
 
   @now = max(@now, now)
@@ -332,12 +360,22 @@ pub fn Buffer.advance(edit self, now: MonotonicTime) {
 }
 
 // When a wait will next run out, and so when to ask again if there's nothing to send.
-pub fn Buffer.next_deadline(self) -> MonotonicTime? { @stays[try @timers.first()].deadline }
+pub fn Buffer.next_deadline(self) -> MonotonicTime? {
+  claim every stay in @stays {
+    if stay.deadline is some(due) { result is some(next) and next <= due }
+  }
+
+  claim result is none or any stay in @stays { stay.deadline == result }
+
+  @stays[try @timers.first()].deadline
+}
 
 // Passes the next packet for the radio to transmit, or returns false if there's none. Phones that
 // are awake take turns, a packet at a time. The packet counts as delivered even if transmit fails.
 pub fn Buffer.deliver_next<E>(edit self, now: MonotonicTime, transmit: fn(Delivery) fails E) -> Bool
     fails E {
+  claim @has_reached(max(old @now, now))
+
   @advance(now)
   while @to_deliver.pop() is some(index) {
     slot = @take_for_radio(index) else continue
@@ -356,6 +394,8 @@ pub fn Buffer.deliver_to<E>(
   now: MonotonicTime,
   transmit: fn(Delivery) fails E,
 ) -> Bool fails E {
+  claim @has_reached(max(old @now, now))
+
   @advance(now)
   index = @find(id) else return false
   if @stays[index].state is not :awake { return false }
@@ -372,6 +412,8 @@ pub fn Buffer.forward_next<E>(
   now: MonotonicTime,
   send: fn(Address, Forward) fails E,
 ) -> Bool fails E {
+  claim @has_reached(max(old @now, now))
+
   @advance(now)
   index = @to_forward.pop() else return false
   to = @stays[index].state.destination() else panic("only a stay that's moving waits to forward")
@@ -503,6 +545,8 @@ fn Buffer.start_timer(edit self, index: u32) {
 }
 
 fn Buffer.stop_timer(edit self, index: u32) {
+  proved require index < @stays.size and @stays[index].held.size == 0
+
   @stays[index].deadline = none
   @timers.remove(index)
 }
@@ -694,3 +738,14 @@ spec fn Buffer.slots_of(self, stay: Stay) -> [u32] {
 }
 
 spec fn Buffer.is_open(self, index: u32) -> Bool { index < @stays.size and @stays[index].is_open() }
+
+spec fn Stay.is_overdue(self, now: MonotonicTime) -> Bool { @deadline is some(due) and due <= now }
+
+spec fn due_at(stays: [Stay], index: u32) -> MonotonicTime {
+  stays.get(index)?.deadline else MonotonicTime.distant_future()
+}
+
+// Whether the clock has come to this time, and every wait that's run out by then has ended.
+spec fn Buffer.has_reached(self, time: MonotonicTime) -> Bool {
+  @now == time and every stay in @stays { not stay.is_overdue(time) }
+}
