@@ -200,6 +200,12 @@ pub type Buffer {
     forward_next,
   ] { @now == old @now }
 
+  // A stay goes on holding until its deadline. The calls that are left out claim the same of every
+  // stay but the one that they're given, and say what they do to that one.
+  claim every pub method except [receive, receive_marker, finish_move, detach, cancel_arrival] {
+    every index in 0..@stays.size { @leaves_hold_alone(old self, index) }
+  }
+
 // Reserves all of the memory that the buffer needs.
 pub fn Buffer.new(limits: Limits) -> Buffer {
   var vacant_stays = Queue.new(limits.stays)
@@ -238,6 +244,9 @@ pub fn Buffer.prepare_arrival(edit self, phone: u64) -> StayId fails Refusal {
 
 // Closes the stay of a phone that has left the network. Whatever it had waiting is lost.
 pub fn Buffer.detach(edit self, id: StayId) fails Refusal {
+  claim if fails { identical(self, old self) } else { not @is_open(id.index) }
+  claim every other in 0..@stays.size { other == id.index or @leaves_hold_alone(old self, other) }
+
   index = @find(id) else fail :unknown_stay
   @abandon(index)
 }
@@ -271,6 +280,8 @@ pub fn Buffer.begin_move(edit self, id: StayId, to: Address) fails Refusal {
 // too, but it may be lost, and after this call the stay will close even without it. The marker may
 // also come first, so a stay that has already closed is no error.
 pub fn Buffer.finish_move(edit self, id: StayId, now: MonotonicTime) fails Refusal {
+  claim @keeps_holding(old self, id.index)
+  claim every other in 0..@stays.size { other == id.index or @leaves_hold_alone(old self, other) }
   claim @now == max(old @now, now)
 
   @advance(now)
@@ -290,6 +301,12 @@ pub fn Buffer.finish_move(edit self, id: StayId, now: MonotonicTime) fails Refus
 // The phone is then asleep here, so call wake when it's back, or begin_move to send it somewhere
 // else.
 pub fn Buffer.cancel_move(edit self, id: StayId) fails Refusal {
+  // What was forwarded is ready again, and the stay's packets are in the order that they were.
+  claim if succeeds {
+    @stays[id.index].forwarded.size == 0
+      and @slots_of(@stays[id.index]) == (old self).slots_of((old @stays)[id.index])
+  }
+
   index = @find(id) else fail :unknown_stay
   edit stay = @stays[index]
   match stay.state {
@@ -306,6 +323,9 @@ pub fn Buffer.cancel_move(edit self, id: StayId) fails Refusal {
 // Calls off a move at the new tower, and closes the stay. Its packets aren't counted as lost, since
 // the old tower still has them.
 pub fn Buffer.cancel_arrival(edit self, id: StayId) fails Refusal {
+  claim if fails { identical(self, old self) } else { not @is_open(id.index) }
+  claim every other in 0..@stays.size { other == id.index or @leaves_hold_alone(old self, other) }
+
   index = @find(id) else fail :unknown_stay
   if not @stays[index].is_holding or @stays[index].deadline is not none { fail :too_late }
   @stays[index].was_canceled = true
@@ -321,6 +341,20 @@ pub fn Buffer.receive(
   payload: [u8],
   now: MonotonicTime,
 ) -> ignorable Verdict {
+  spec is_open = (old self).is_current(id)
+  spec is_holding = is_open and (old @stays)[id.index].holds_at(max(old @now, now))
+
+  // New traffic is held, if it's kept at all, until the wait is over, and never after that.
+  claim if route is :direct {
+    result != if is_holding { Verdict.queued } else { Verdict.held }
+  }
+
+  // From then on, and no sooner, a forwarded packet is a straggler. Each one is counted.
+  claim if route is :forwarded and is_open { (result == :dropped(:straggler)) == not is_holding }
+  claim @counts.stragglers == old @counts.stragglers + Int(result == :dropped(:straggler))
+
+  claim @keeps_holding(old self, id.index)
+  claim every other in 0..@stays.size { other == id.index or @leaves_hold_alone(old self, other) }
   claim @now == max(old @now, now)
   claim @counts.received == old @counts.received + 1
   claim never allocates
@@ -335,6 +369,14 @@ pub fn Buffer.receive(
 
 // Takes in an end marker. One that's repeated, late or unexpected does nothing.
 pub fn Buffer.receive_marker(edit self, id: StayId, route: Route, now: MonotonicTime) {
+  // Only the old tower's marker, for this very stay, ends its holding.
+  claim if route is :forwarded and (old self).is_current(id) {
+    not @stays[id.index].is_holding
+  } else {
+    @keeps_holding(old self, id.index)
+  }
+
+  claim every other in 0..@stays.size { other == id.index or @leaves_hold_alone(old self, other) }
   claim @now == max(old @now, now)
   claim never allocates
 
@@ -349,11 +391,15 @@ pub fn Buffer.receive_marker(edit self, id: StayId, route: Route, now: Monotonic
 // Ends the waits that have run out. Every call that takes the time does this first. A time that's
 // earlier than one before it counts as that one, since the buffer's clock never goes back.
 pub fn Buffer.advance(edit self, now: MonotonicTime) {
+  claim @has_only_waited(old self)
   claim @has_reached(max(old @now, now))
   claim never allocates
 
   @now = max(@now, now)
   while @timers.first() is some(index) and @stays[index].deadline is some(due) and due <= @now {
+    invariant @has_only_waited(old self)
+    invariant every other in 0..@stays.size { @leaves_hold_alone(old self, other) }
+
     @counts.marker_timeouts += 1
     if @stays[index].is_holding { @stop_holding(index) } else { @end_direct_stream(index) }
   }
@@ -378,6 +424,8 @@ pub fn Buffer.deliver_next<E>(edit self, now: MonotonicTime, transmit: fn(Delive
 
   @advance(now)
   while @to_deliver.pop() is some(index) {
+    invariant every other in 0..@stays.size { @leaves_hold_alone(old self, other) }
+
     slot = @take_for_radio(index) else continue
     transmit(@delivery(index, slot))
     return true
@@ -553,6 +601,7 @@ fn Buffer.stop_timer(edit self, index: u32) {
 
 // Splices the new traffic on behind what was forwarded.
 fn Buffer.stop_holding(edit self, index: u32) {
+  claim @slots_of(@stays[index]) == (old self).slots_of(old @stays[index])
   claim @stays[index].ready.size == old @stays[index].ready.size + old @stays[index].held.size
 
   edit stay = @stays[index]
@@ -669,6 +718,7 @@ fn Buffer.take_for_radio(edit self, index: u32) -> u32? {
     @phones.account(account_index).last_received == last_before
   }
 
+  claim @has_holds_of(old self)
   claim never allocates
 
   edit stay = @stays[index]
@@ -690,6 +740,7 @@ fn Buffer.take_for_radio(edit self, index: u32) -> u32? {
 // Takes the packet at the front of the stay, and returns its slot.
 fn Buffer.take_for_forwarding(edit self, index: u32) -> u32 {
   proved require @is_open(index), not @to_forward.has(index)
+  claim @has_holds_of(old self)
   claim never allocates
 
   edit stay = @stays[index]
@@ -748,4 +799,55 @@ spec fn due_at(stays: [Stay], index: u32) -> MonotonicTime {
 // Whether the clock has come to this time, and every wait that's run out by then has ended.
 spec fn Buffer.has_reached(self, time: MonotonicTime) -> Bool {
   @now == time and every stay in @stays { not stay.is_overdue(time) }
+}
+
+spec fn Stay.holds_at(self, now: MonotonicTime) -> Bool {
+  @is_open() and @is_holding and not @is_overdue(now)
+}
+
+// If the stay was holding and its deadline hasn't come, it's still holding. Its deadline hasn't
+// moved, and if it's just been given one, that's a whole timeout away.
+spec fn Buffer.keeps_holding(self, before: Buffer, index: Int) -> Bool {
+  earlier = before.stays.get(index) else return true
+  stay = @stays.get(index) else return false
+  is_new_wait = earlier.deadline is none and stay.deadline == @now + @limits.marker_timeout
+  not earlier.holds_at(@now)
+    or (stay.is_open() and stay.is_holding and (stay.deadline == earlier.deadline or is_new_wait))
+}
+
+// The same, except that no wait has begun, and it's holding just the same slots.
+spec fn Buffer.leaves_hold_alone(self, before: Buffer, index: Int) -> Bool {
+  earlier = before.stays.get(index) else return true
+  stay = @stays.get(index) else return false
+  not earlier.holds_at(@now)
+    or (stay.is_open()
+      and stay.is_holding
+      and stay.deadline == earlier.deadline
+      and @pool.slots_in(stay.held) == before.pool.slots_in(earlier.held))
+}
+
+spec fn Buffer.is_current(self, id: StayId) -> Bool {
+  @is_open(id.index) and @stays[id.index].generation == id.generation
+}
+
+// What the passing of time leaves as it was.
+spec fn Buffer.has_only_waited(self, before: Buffer) -> Bool {
+  @counts.stragglers == before.counts.stragglers
+    and @stays.size == before.stays.size
+    and every index, stay in @stays {
+      earlier = before.stays[index]
+      stay.is_open() == earlier.is_open()
+        and stay.generation == earlier.generation
+        and stay.account == earlier.account
+        and (not stay.is_holding or (earlier.is_holding and stay.deadline == earlier.deadline))
+    }
+}
+
+// Whether the stays differ only in what's ready or forwarded.
+spec fn Buffer.has_holds_of(self, before: Buffer) -> Bool {
+  @stays.size == before.stays.size and every index, stay in @stays {
+    earlier = before.stays[index]
+    identical(stay, Stay { ..earlier, ready: stay.ready, forwarded: stay.forwarded })
+      and @pool.slots_in(stay.held) == before.pool.slots_in(earlier.held)
+  }
 }
