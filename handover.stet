@@ -206,6 +206,17 @@ pub type Buffer {
     every index in 0..@stays.size { @leaves_hold_alone(old self, index) }
   }
 
+  // While a phone has a stay here, only waking or a delivery changes its last number, and they only
+  // raise it.
+  claim every pub method except [wake, deliver_next, deliver_to] {
+    every number: u64 {
+      if (old self).last_received(number) is some(earlier)
+          and @last_received(number) is some(latest) {
+        earlier == latest
+      }
+    }
+  }
+
 // Reserves all of the memory that the buffer needs.
 pub fn Buffer.new(limits: Limits) -> Buffer {
   var vacant_stays = Queue.new(limits.stays)
@@ -232,6 +243,12 @@ pub fn Buffer.new(limits: Limits) -> Buffer {
 
 // Opens a stay for a phone that has just joined the network here, and is awake.
 pub fn Buffer.attach(edit self, phone: u64) -> StayId fails Refusal {
+  claim if succeeds {
+    @is_stay_of(result, phone)
+  } else {
+    every stay in @stays { stay.is_open() }
+  }
+
   @open(phone, :awake, is_holding: false)
 }
 
@@ -239,6 +256,14 @@ pub fn Buffer.attach(edit self, phone: u64) -> StayId fails Refusal {
 // when the phone arrives. New traffic is held until the old tower's end marker comes, or until the
 // timeout has passed since the first new packet.
 pub fn Buffer.prepare_arrival(edit self, phone: u64) -> StayId fails Refusal {
+  claim if succeeds {
+    @is_stay_of(result, phone)
+      and @stays[result.index].is_holding
+      and @stays[result.index].deadline is none
+  } else {
+    every stay in @stays { stay.is_open() }
+  }
+
   @open(phone, :asleep, is_holding: true)
 }
 
@@ -261,6 +286,12 @@ pub fn Buffer.sleep(edit self, id: StayId) fails Refusal {
 // Starts delivering to a phone that has woken or arrived. The phone says which packet it got last,
 // if it has had any, and is only sent later ones.
 pub fn Buffer.wake(edit self, id: StayId, last_received: Sequence?) fails Refusal {
+  claim if succeeds and last_received is some(last) {
+    @has_noted(old self, @stays[id.index].account, last)
+  } else {
+    @has_numbers_of(old self)
+  }
+
   index = @find(id) else fail :unknown_stay
   if @stays[index].state.destination() is not none { fail :moving }
   if last_received is some(last) { _ = @phones.try_advance(@stays[index].account, last) }
@@ -391,13 +422,13 @@ pub fn Buffer.receive_marker(edit self, id: StayId, route: Route, now: Monotonic
 // Ends the waits that have run out. Every call that takes the time does this first. A time that's
 // earlier than one before it counts as that one, since the buffer's clock never goes back.
 pub fn Buffer.advance(edit self, now: MonotonicTime) {
-  claim @has_only_waited(old self)
+  claim @has_only_waited(old self) and @has_numbers_of(old self)
   claim @has_reached(max(old @now, now))
   claim never allocates
 
   @now = max(@now, now)
   while @timers.first() is some(index) and @stays[index].deadline is some(due) and due <= @now {
-    invariant @has_only_waited(old self)
+    invariant @has_only_waited(old self) and @has_numbers_of(old self)
     invariant every other in 0..@stays.size { @leaves_hold_alone(old self, other) }
 
     @counts.marker_timeouts += 1
@@ -423,15 +454,9 @@ pub fn Buffer.deliver_next<E>(edit self, now: MonotonicTime, transmit: fn(Delive
   claim @has_reached(max(old @now, now))
 
   @advance(now)
-  while @to_deliver.pop() is some(index) {
-    invariant every other in 0..@stays.size { @leaves_hold_alone(old self, other) }
-
-    slot = @take_for_radio(index) else continue
-    transmit(@delivery(index, slot))
-    return true
-  }
-
-  false
+  (index, slot) = @take_in_turn() else return false
+  transmit(@delivery(index, slot))
+  true
 }
 
 // The same for one phone, for a radio scheduler that chooses phones for itself. Returns false
@@ -491,6 +516,13 @@ pub fn Buffer.slots_used_by(self, phone: u64) -> u32 {
   claim result <= @limits.share
 
   @phones.slots_used(phone)
+}
+
+// The highest number that the phone is known to have. It's for the proofs in proved.stet.
+internal fn Buffer.last_received(self, phone: u64) -> Int? {
+  claim (result is not none) == any stay in @stays { @is_for(stay, phone) }
+
+  @phones.last_received(phone)
 }
 
 // Returns the index of a stay that's open.
@@ -703,6 +735,31 @@ fn Buffer.drop(edit self, reason: Drop) -> Verdict {
   :dropped(reason)
 }
 
+// Takes a packet from the first stay in line that has one for the radio, and returns the stay's
+// index and the slot.
+fn Buffer.take_in_turn(edit self) -> (u32, u32)? {
+  claim if result is some((index, slot)) {
+    account = @stays[index].account
+    @is_open(index)
+      and (old self).phones.account(account).last_received < @pool.sequence(slot)
+      and @has_noted(old self, account, @pool.sequence(slot))
+  } else {
+    @has_numbers_of(old self)
+  }
+
+  claim @counts.delivered == old @counts.delivered + Int(result is not none)
+  claim @has_holds_of(old self)
+
+  while @to_deliver.pop() is some(index) {
+    invariant @has_numbers_of(old self) and @counts.delivered == old @counts.delivered
+    invariant @has_holds_of(old self)
+
+    if @take_for_radio(index) is some(slot) { return (index, slot) }
+  }
+
+  none
+}
+
 // Frees packets from the front of the stay until it comes to one that's new to the phone, and
 // returns the slot that it was in.
 fn Buffer.take_for_radio(edit self, index: u32) -> u32? {
@@ -710,6 +767,7 @@ fn Buffer.take_for_radio(edit self, index: u32) -> u32? {
 
   // What goes out is later than anything the phone has had, and becomes the packet to beat.
   spec account_index = old @stays[index].account
+  spec ready_before = (old @pool).slots_in(old @stays[index].ready)
   spec last_before = (old self).phones.account(account_index).last_received
 
   claim if result is some(slot) {
@@ -718,11 +776,23 @@ fn Buffer.take_for_radio(edit self, index: u32) -> u32? {
     @phones.account(account_index).last_received == last_before
   }
 
+  claim if result is some(slot) {
+    @has_noted(old self, account_index, @pool.sequence(slot))
+  } else {
+    @has_numbers_of(old self)
+  }
+
+  claim @counts.delivered == old @counts.delivered + Int(result is not none)
+
+  // It was ready, and so wasn't being held.
+  claim if result is some(slot) { ready_before.has(slot) }
   claim @has_holds_of(old self)
   claim never allocates
 
   edit stay = @stays[index]
   while not stay.ready.is_empty() {
+    invariant every waiting in @pool.slots_in(stay.ready) { ready_before.has(waiting) }
+
     slot = @pool.free_first(edit stay.ready)
     @phones.refund(stay.account, 1)
     if @phones.try_advance(stay.account, @pool.sequence(slot)) {
@@ -830,6 +900,10 @@ spec fn Buffer.is_current(self, id: StayId) -> Bool {
   @is_open(id.index) and @stays[id.index].generation == id.generation
 }
 
+internal spec fn Buffer.is_stay_of(self, id: StayId, phone: u64) -> Bool {
+  @is_current(id) and @is_for(@stays[id.index], phone)
+}
+
 // What the passing of time leaves as it was.
 spec fn Buffer.has_only_waited(self, before: Buffer) -> Bool {
   @counts.stragglers == before.counts.stragglers
@@ -850,4 +924,30 @@ spec fn Buffer.has_holds_of(self, before: Buffer) -> Bool {
     identical(stay, Stay { ..earlier, ready: stay.ready, forwarded: stay.forwarded })
       and @pool.slots_in(stay.held) == before.pool.slots_in(earlier.held)
   }
+}
+
+// Whether the same phones have the same accounts, with the same last numbers.
+spec fn Buffer.has_numbers_of(self, before: Buffer) -> Bool {
+  identical(@phones.by_phone, before.phones.by_phone)
+    and @phones.accounts.size == before.phones.accounts.size
+    and every index, account in @phones.accounts {
+      earlier = before.phones.accounts[index]
+      account.phone == earlier.phone and account.last_received == earlier.last_received
+    }
+}
+
+// The same, except that one account's last number has been raised to this one, if it was lower.
+spec fn Buffer.has_noted(self, before: Buffer, noted: u32, sequence: Int) -> Bool {
+  identical(@phones.by_phone, before.phones.by_phone)
+    and @phones.accounts.size == before.phones.accounts.size
+    and every index, account in @phones.accounts {
+      earlier = before.phones.accounts[index]
+      account.phone == earlier.phone
+        and account.last_received
+          == if index == noted {
+            max(earlier.last_received, sequence)
+          } else {
+            earlier.last_received
+          }
+    }
 }

@@ -78,8 +78,17 @@ pub fn Phones.slots_used(self, phone: u64) -> u32 {
   if @by_phone.get(phone) is some(index) { @accounts[index].slots_used } else { 0 }
 }
 
+// Returns none if the phone has no account.
+pub fn Phones.last_received(self, phone: u64) -> Int? {
+  @accounts[try @by_phone.get(phone)].last_received
+}
+
 // Returns the index of the phone's account, which is opened if this is its only stay.
 pub fn Phones.add_stay(edit self, phone: u64) -> u32 {
+  claim every other: u64 {
+    if (old self).last_received(other) is some(last) { @last_received(other) == last }
+  }
+
   if @by_phone.get(phone) is some(index) {
     @accounts[index].stays += 1
     return index
@@ -94,6 +103,10 @@ pub fn Phones.add_stay(edit self, phone: u64) -> u32 {
 
 // The account is closed with the phone's last stay.
 pub fn Phones.remove_stay(edit self, index: u32) {
+  claim every phone: u64 {
+    if @last_received(phone) is some(last) { (old self).last_received(phone) == last }
+  }
+
   @accounts[index].stays -= 1
   if @accounts[index].stays > 0 { return }
   _ = @by_phone.swap_remove(@accounts[index].phone)

@@ -1,0 +1,143 @@
+// Rules about what a tower passes to its caller, and about any series of calls. A method can't make
+// claims about its own callback, so these functions call the real ones and record what comes out.
+// The file is only here for its proofs, and the package's users can't import it.
+
+import ./handover { Address, Buffer, Delivery, Refusal, Route, Sequence, StayId }
+
+pub data Heard { phone: u64, sequence: Sequence }
+
+fn Heard.new(packet: Delivery) -> Heard { Heard { phone: packet.phone, sequence: packet.sequence } }
+
+// Returns all that the tower transmits.
+pub fn deliver_next(edit tower: Buffer, now: MonotonicTime) -> List<Heard> {
+  claim is_in_order(old tower, result, tower)
+
+  var heard = List<Heard>()
+  _ = tower.deliver_next(now, packet => heard.push(Heard(packet)))
+  heard
+}
+
+pub fn deliver_to(edit tower: Buffer, id: StayId, now: MonotonicTime) -> List<Heard> {
+  claim is_in_order(old tower, result, tower)
+
+  var heard = List<Heard>()
+  _ = tower.deliver_to(id, now, packet => heard.push(Heard(packet)))
+  heard
+}
+
+// At most one packet goes out, and it's counted. It's later than its phone's last one, and takes
+// that one's place. No other phone's last number changes.
+spec fn is_in_order(before: Buffer, heard: [Heard], tower: Buffer) -> Bool {
+  heard.size <= 1
+    and tower.counts.delivered == before.counts.delivered + heard.size
+    and every phone: u64 {
+      if heard.first() is some(packet) and packet.phone == phone {
+        before.last_received(phone) is some(last)
+          and last < packet.sequence
+          and tower.last_received(phone) == packet.sequence
+      } else {
+        tower.last_received(phone) == before.last_received(phone)
+      }
+    }
+}
+
+// There's a case for each method that changes a Buffer.
+pub type Call =
+  | attach(u64)
+  | prepare_arrival(u64)
+  | detach(StayId)
+  | sleep(StayId)
+  | wake(StayId, Sequence?)
+  | begin_move(StayId, Address)
+  | finish_move(StayId, MonotonicTime)
+  | cancel_move(StayId)
+  | cancel_arrival(StayId)
+  | receive(StayId, Route, Sequence, List<u8>, MonotonicTime)
+  | receive_marker(StayId, Route, MonotonicTime)
+  | advance(MonotonicTime)
+  | deliver_next(MonotonicTime)
+  | deliver_to(StayId, MonotonicTime)
+  | forward_next(MonotonicTime)
+
+// Makes any calls at all, for as long as the phone has a stay at the tower, and returns the numbers
+// of the packets that it's sent.
+pub fn listen(edit tower: Buffer, phone: u64, calls: [Call]) -> List<Sequence> {
+  // It never gets a packet twice or out of order, nor one that it had before.
+  claim every j in 0..result.size {
+    every i in 0..j { result[i] < result[j] }
+  }
+
+  claim every sequence in result {
+    (old tower).last_received(phone) is some(last) and last < sequence
+  }
+
+  var heard = List<Sequence>()
+  first = tower.last_received(phone) else return heard
+  for call in calls {
+    invariant every j in 0..heard.size {
+      every i in 0..j { heard[i] < heard[j] }
+    }
+
+    invariant tower.last_received(phone) is some(last)
+      and first <= last
+      and every sequence in heard { first < sequence <= last }
+
+    sent = make(edit tower, call) catch _ { none }
+    if sent is some(packet) and packet.phone == phone { heard.push(packet.sequence) }
+    if tower.last_received(phone) is none { break }
+  }
+
+  heard
+}
+
+// The same, for a phone that arrives from another tower, and says which packet it got last.
+pub fn arrive_and_listen(
+  edit tower: Buffer,
+  phone: u64,
+  id: StayId,
+  last: Sequence,
+  calls: [Call],
+) -> List<Sequence> fails Refusal {
+  claim if succeeds and (old tower).is_stay_of(id, phone) {
+    every sequence in result { last < sequence }
+  }
+
+  tower.wake(id, last)
+  listen(edit tower, phone, calls)
+}
+
+// Returns the packet that the call transmitted, if there was one.
+fn make(edit tower: Buffer, call: Call) -> Heard? fails Refusal {
+  claim every phone: u64 {
+    if (old tower).last_received(phone) is some(before)
+        and tower.last_received(phone) is some(last) {
+      before <= last
+    }
+  }
+
+  claim if succeeds and result is some(packet) {
+    (old tower).last_received(packet.phone) is some(last)
+      and last < packet.sequence
+      and tower.last_received(packet.phone) == packet.sequence
+  }
+
+  match call {
+    :attach(phone) => _ = tower.attach(phone)
+    :prepare_arrival(phone) => _ = tower.prepare_arrival(phone)
+    :detach(id) => tower.detach(id)
+    :sleep(id) => tower.sleep(id)
+    :wake(id, last) => tower.wake(id, last)
+    :begin_move(id, to) => tower.begin_move(id, to)
+    :finish_move(id, now) => tower.finish_move(id, now)
+    :cancel_move(id) => tower.cancel_move(id)
+    :cancel_arrival(id) => tower.cancel_arrival(id)
+    :receive(id, route, sequence, payload, now) => tower.receive(id, route, sequence, payload, now)
+    :receive_marker(id, route, now) => tower.receive_marker(id, route, now)
+    :advance(now) => tower.advance(now)
+    :deliver_next(now) => return deliver_next(edit tower, now).first()
+    :deliver_to(id, now) => return deliver_to(edit tower, id, now).first()
+    :forward_next(now) => _ = tower.forward_next(now, (_, _) => {})
+  }
+
+  none
+}
