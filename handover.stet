@@ -741,7 +741,8 @@ fn Buffer.take_in_turn(edit self) -> (u32, u32)? {
   claim if result is some((index, slot)) {
     account = @stays[index].account
     @is_open(index)
-      and (old self).phones.account(account).last_received < @pool.sequence(slot)
+      and slot < @limits.slots
+      and (old @phones).accounts[account].last_received < @pool.sequence(slot)
       and @has_noted(old self, account, @pool.sequence(slot))
   } else {
     @has_numbers_of(old self)
@@ -785,7 +786,7 @@ fn Buffer.take_for_radio(edit self, index: u32) -> u32? {
   claim @counts.delivered == old @counts.delivered + Int(result is not none)
 
   // It was ready, and so wasn't being held.
-  claim if result is some(slot) { ready_before.has(slot) }
+  claim if result is some(slot) { ready_before.has(slot) and slot < @limits.slots }
   claim @has_holds_of(old self)
   claim never allocates
 

@@ -40,6 +40,9 @@ pub type Pool {
   claim every chain in @chains { is_linked(@slots, chain) }
   claim @vacant.number == 0 and @chains.size > 0 and @vacant.spans(@chains[0])
 
+  // No packet reaches into the next slot's bytes.
+  claim every slot in @slots { slot.size <= @slot_size }
+
 // A new pool's chains are empty, and are numbered from 1.
 pub fn Chain.new(number: Size) -> Chain { Chain { number: proof_only(number) } }
 
@@ -70,6 +73,8 @@ pub fn Pool.first_sequence(self, chain: Chain) -> Sequence? {
 
 // A slot that was freed keeps its bytes until the next push.
 pub fn Pool.payload(self, slot: u32) -> [u8] {
+  claim result == @bytes_of(slot)
+
   start = Int(slot) * Int(@slot_size)
   @bytes[start..start + @slots[slot].size]
 }
@@ -80,8 +85,14 @@ pub fn Pool.push(edit self, edit chain: Chain, sequence: Sequence, payload: [u8]
   proved require @has(chain)
   claim @has(chain) and chain.number == old chain.number
   claim @chains == after_moving(old @chains, 1, from: 0, to: chain.number)
+
+  // That slot gets the packet, and every other slot keeps its own.
   claim every i, slot in @slots {
-    slot.sequence == if i == old @vacant.first { sequence } else { old @slots[i].sequence }
+    if i == old @vacant.first {
+      slot.sequence == sequence and @bytes_of(i) == payload
+    } else {
+      slot.sequence == old @slots[i].sequence and @bytes_of(i) == (old self).bytes_of(i)
+    }
   }
 
   proof chains_are_apart(self)
@@ -99,7 +110,7 @@ pub fn Pool.free_first(edit self, edit chain: Chain) -> u32 {
   require chain.size > 0
   proved require @has(chain)
   claim @has(chain) and chain.number == old chain.number and @has_packets_of(old self)
-  claim result == (old @chains)[chain.number][0]
+  claim result == (old @chains)[chain.number][0] and result < @slot_count()
   claim @chains == after_freeing(old @chains, 1, from: chain.number)
 
   proof chains_are_apart(self)
@@ -199,6 +210,12 @@ pub spec fn Pool.has_packets_of(self, before: Pool) -> Bool {
     and every i, slot in @slots {
       slot.sequence == before.slots[i].sequence and slot.size == before.slots[i].size
     }
+}
+
+spec fn Pool.bytes_of(self, slot: Int) -> [u8] {
+  start = slot * @slot_size
+  end = start + (@slots.get(slot)?.size else 0)
+  if 0 <= start and end <= @bytes.size { @bytes[start..end] } else { [] }
 }
 
 spec fn is_linked(slots: [Slot], chain: [u32]) -> Bool {
