@@ -1,6 +1,7 @@
 # Notes
 
 ## Open questions
+- **Should a tower remember a phone that has left?** It can't in fixed memory, so it forgets the phone's last number when its last stay closes, and the gateway may then start the numbers over. If they carry on instead, rule 1 depends on the caller passing the phone's last number to `wake`, even straight after `attach`.
 - **When does the end marker's timeout start?** SPEC.md doesn't say. It starts with the first new packet to reach the new tower, so that a slow move doesn't use it up, and forwarded packets don't extend it. A backlog that takes longer than the timeout to cross loses its tail as stragglers.
 - **Is a straggler lost even if it could still be delivered in order?** SPEC.md says that stragglers are lost, so it is.
 - **Is a share a limit or a reservation?** It's a limit, and the same for every phone. If the shares add up to more than the pool, many unreachable phones can fill the pool between them.

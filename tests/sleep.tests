@@ -83,3 +83,18 @@ test "a closed stay's id never reaches the phone that takes its place" {
   expect tower.sleep(stale) fails :unknown_stay
   expect tower.backlog(stale) is none and drain(edit tower) == []
 }
+
+test "a tower forgets a phone with its last stay, unless the phone says what it has had" {
+  var tower = new_tower()
+  first = tower.attach(ann)
+  send(edit tower, first, [0, 1])
+  expect drain(edit tower) == [0, 1]
+  tower.detach(first)
+
+  second = tower.attach(ann)
+  starts_over = each(false, true)
+  if not starts_over { tower.wake(second, 1) }
+  send(edit tower, second, [0, 1, 2])
+  expected: List<Int> = if starts_over { [0, 1, 2] } else { [2] }
+  expect drain(edit tower) == expected
+}
