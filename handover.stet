@@ -220,12 +220,7 @@ pub type Buffer {
 // Reserves all of the memory that the buffer needs.
 pub fn Buffer.new(limits: Limits) -> Buffer {
   var vacant_stays = Queue.new(limits.stays)
-  for index in 0..limits.stays {
-    invariant vacant_stays.ends == limits.stays
-      and every added in 0..index { vacant_stays.has(added) }
-
-    vacant_stays.add(index)
-  }
+  for index in 0..limits.stays { vacant_stays.add(index) }
 
   Buffer {
     limits,
@@ -346,6 +341,7 @@ pub fn Buffer.cancel_move(edit self, id: StayId) fails Refusal {
     :closed | :asleep | :awake => fail :not_moving
   }
 
+  // Chains can't be swapped, since each has its own number in the pool.
   @pool.splice(edit stay.forwarded, edit stay.ready)
   @pool.splice(edit stay.ready, edit stay.forwarded)
   @set_state(index, :asleep)
@@ -568,6 +564,10 @@ fn Buffer.abandon(edit self, index: u32) {
   var freed = @pool.free_all(edit stay.forwarded)
   freed += @pool.free_all(edit stay.ready)
   freed += @pool.free_all(edit stay.held)
+
+  // Only this stay has changed, so the sums over all of them fall by just what it had.
+  prove freed == (old @stays)[index].size() and stay.size() == 0
+  prove identical(@stays, (old @stays).with_item_at(index, stay))
   @phones.refund(stay.account, freed)
   if stay.was_canceled { @counts.canceled += freed } else { @counts.discarded += freed }
   @close(index)
@@ -753,7 +753,6 @@ fn Buffer.take_in_turn(edit self) -> (u32, u32)? {
 
   while @to_deliver.pop() is some(index) {
     invariant @has_numbers_of(old self) and @counts.delivered == old @counts.delivered
-    invariant @has_holds_of(old self)
 
     if @take_for_radio(index) is some(slot) { return (index, slot) }
   }

@@ -74,6 +74,7 @@ pub fn listen(edit tower: Buffer, phone: u64, calls: [Call]) -> List<Sequence> {
   var heard = List<Sequence>()
   first = tower.last_received(phone) else return heard
   for call in calls {
+    // What's been heard stays in order, since none of it is past the phone's last number.
     invariant every j in 0..heard.size {
       every i in 0..j { heard[i] < heard[j] }
     }

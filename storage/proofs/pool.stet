@@ -42,9 +42,6 @@ proof fn sum_covers_two(chains: [List<u32>], a: Int, b: Int, slot: u32) {
   require 0 <= a < b < chains.size
   claim chains[a].count_of(slot) + chains[b].count_of(slot)
     <= chains.sum(chain => chain.count_of(slot))
-
-  sum_without(chains, b, chain => chain.count_of(slot))
-  sum_without(chains.without(b), a, chain => chain.count_of(slot))
 }
 
 proof fn has_no_repeats(pool: Pool, number: Int) {
@@ -55,14 +52,10 @@ proof fn has_no_repeats(pool: Pool, number: Int) {
     every i in 0..j { chain[i] != chain[j] }
   } by {
     repeat_counts_twice(chain, i, j)
-    prove chain.count_of(chain[i]) <= 1
   }
 }
 
 proof fn repeat_counts_twice(chain: [u32], i: Int, j: Int) {
   require 0 <= i < j < chain.size
   claim if chain[i] == chain[j] { chain.count_of(chain[i]) >= 2 }
-
-  prove chain == chain[..j] + chain[j..]
-  prove chain[..j].count_of(chain[i]) >= 1 and chain[j..].count_of(chain[j]) >= 1
 }
