@@ -306,7 +306,7 @@ pub fn Buffer.begin_move(edit self, id: StayId, to: Address) fails Refusal {
 // too, but it may be lost, and after this call the stay will close even without it. The marker may
 // also come first, so a stay that has already closed is no error.
 pub fn Buffer.finish_move(edit self, id: StayId, now: MonotonicTime) fails Refusal {
-  claim @keeps_holding(old self, id.index)
+  claim @keeps_holding(old self, id.index) and @keeps_held_slots(old self, id.index)
   claim every other in 0..@stays.size { other == id.index or @leaves_hold_alone(old self, other) }
   claim @now == max(old @now, now)
 
@@ -376,7 +376,10 @@ pub fn Buffer.receive(
     result != if is_holding { Verdict.queued } else { Verdict.held }
   }
 
-  // From then on, and no sooner, a forwarded packet is a straggler. Each one is counted.
+  // During the wait, all that can become ready is a forwarded packet as it comes in.
+  claim if is_holding { @has_readied_only(old self, id.index, result, sequence) }
+
+  // After the wait, and no sooner, a forwarded packet is a straggler. Each one is counted.
   claim if route is :forwarded and is_open { (result == :dropped(:straggler)) == not is_holding }
   claim @counts.stragglers == old @counts.stragglers + Int(result == :dropped(:straggler))
 
@@ -400,7 +403,7 @@ pub fn Buffer.receive_marker(edit self, id: StayId, route: Route, now: Monotonic
   claim if route is :forwarded and (old self).is_current(id) {
     not @stays[id.index].is_holding
   } else {
-    @keeps_holding(old self, id.index)
+    @keeps_holding(old self, id.index) and @keeps_held_slots(old self, id.index)
   }
 
   claim every other in 0..@stays.size { other == id.index or @leaves_hold_alone(old self, other) }
@@ -656,6 +659,8 @@ fn Buffer.end_direct_stream(edit self, index: u32) {
 fn Buffer.receive_direct(edit self, index: u32, sequence: Sequence, payload: [u8]) -> Verdict {
   proved require @is_open(index)
 
+  claim @has_readied_only(old self, index, result, sequence)
+
   // New traffic isn't made ready while the stay is holding, and isn't held otherwise.
   claim if old @stays[index].is_holding {
     result is not :queued and identical(@stays[index].ready, old @stays[index].ready)
@@ -687,6 +692,8 @@ fn Buffer.receive_direct(edit self, index: u32, sequence: Sequence, payload: [u8
 
 fn Buffer.receive_forwarded(edit self, index: u32, sequence: Sequence, payload: [u8]) -> Verdict {
   proved require @is_open(index)
+
+  claim @has_readied_only(old self, index, result, sequence)
 
   // Once the wait is over, a forwarded packet is counted as a straggler and is stored nowhere.
   claim (result == :dropped(:straggler)) == not old @stays[index].is_holding
@@ -885,7 +892,14 @@ spec fn Buffer.keeps_holding(self, before: Buffer, index: Int) -> Bool {
     or (stay.is_open() and stay.is_holding and (stay.deadline == earlier.deadline or is_new_wait))
 }
 
-// The same, except that no wait has begun, and it's holding just the same slots.
+// Such a stay is also holding just the same slots.
+spec fn Buffer.keeps_held_slots(self, before: Buffer, index: Int) -> Bool {
+  earlier = before.stays.get(index) else return true
+  stay = @stays.get(index) else return false
+  not earlier.holds_at(@now) or @pool.slots_in(stay.held) == before.pool.slots_in(earlier.held)
+}
+
+// Both of those, and no wait has begun.
 spec fn Buffer.leaves_hold_alone(self, before: Buffer, index: Int) -> Bool {
   earlier = before.stays.get(index) else return true
   stay = @stays.get(index) else return false
@@ -904,6 +918,25 @@ internal spec fn Buffer.is_stay_of(self, id: StayId, phone: u64) -> Bool {
   @is_current(id) and @is_for(@stays[id.index], phone)
 }
 
+// Whether the stay has the same slots ready, and after them this packet if it was queued.
+spec fn Buffer.has_readied_only(
+  self,
+  before: Buffer,
+  index: u32,
+  verdict: Verdict,
+  sequence: Int,
+) -> Bool {
+  earlier = before.stays.get(index) else return false
+  stay = @stays.get(index) else return false
+  ready_before = before.pool.slots_in(earlier.ready)
+  ready = @pool.slots_in(stay.ready)
+  if verdict is not :queued { return ready == ready_before }
+  ready.last() is some(slot)
+    and ready == ready_before + [slot]
+    and slot < @pool.slot_count()
+    and @pool.sequence(slot) == sequence
+}
+
 // What the passing of time leaves as it was.
 spec fn Buffer.has_only_waited(self, before: Buffer) -> Bool {
   @counts.stragglers == before.counts.stragglers
@@ -913,7 +946,10 @@ spec fn Buffer.has_only_waited(self, before: Buffer) -> Bool {
       stay.is_open() == earlier.is_open()
         and stay.generation == earlier.generation
         and stay.account == earlier.account
-        and (not stay.is_holding or (earlier.is_holding and stay.deadline == earlier.deadline))
+        and (not stay.is_holding
+          or (earlier.is_holding
+            and stay.deadline == earlier.deadline
+            and @pool.slots_in(stay.ready) == before.pool.slots_in(earlier.ready)))
     }
 }
 

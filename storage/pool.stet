@@ -85,6 +85,8 @@ pub fn Pool.push(edit self, edit chain: Chain, sequence: Sequence, payload: [u8]
   proved require @has(chain)
   claim @has(chain) and chain.number == old chain.number
   claim @chains == after_moving(old @chains, 1, from: 0, to: chain.number)
+  claim old @vacant.first < @slots.size
+    and @slots_in(chain) == (old self).slots_in(old chain) + [old @vacant.first]
 
   // That slot gets the packet, and every other slot keeps its own.
   claim every i, slot in @slots {
