@@ -78,14 +78,24 @@ An unreachable phone             500        48   196  901ms+ (sleep)
 `stet build bench/main.stet -o tmp/bench && tmp/bench` times it. On one core of a shared machine, a 64-byte packet went in and out in about 50 ns among 1,000 phones, and about 200 ns among 100,000, where cache misses dominate. Beginning a move, forwarding a packet and canceling took 20 to 45 ns, whether 10 packets were waiting or 10 million.
 
 ## What's proved, and what's tested
-Proved:
-- A packet that's taken out for the radio has a higher number than the last one on the phone's account, and the account then records it. That a phone keeps one account at a tower, and that the number carries over to its next tower, are only tested.
-- A phone's account is never charged more than its share. That the charges match the slots really used is only tested.
-- A new packet that arrives while a stay is holding isn't made ready. A forwarded one that arrives at an open stay after that is counted as a straggler, and isn't stored. When the holding ends is only tested.
-- Splicing or freeing a chain changes at most one slot, however long the chain is. That a splice takes constant time is only tested, by test/long_splices.stet.
+The proofs are about one tower, under any calls in any order. They cover the calls that return or fail. That no call panics or loops forever is only tested, and indexes and sums are checked at run time.
 
-The compiler also checks that `receive`, `receive_marker`, `advance` and taking a packet out never allocate. Indexes and sums are checked at run time.
+| Rule | Proved | Only tested |
+|-|-|-|
+| Never twice or out of order | For as long as a phone has a stay at the tower, the numbers that `deliver_next` and `deliver_to` transmit to it keep rising, and are above any that it gave to `wake`. No other call changes its last number. | That a packet goes out with the phone, number and bytes that it came in with, and that one which is ready does go out. |
+| New traffic waits | An arriving stay holds until the old tower's marker for that stay or its deadline, unless `detach` or `cancel_arrival` closes it. Until then a new packet is held or dropped, and never made ready. The deadline is a whole timeout away when it's set, and doesn't move. | Which packet or signal starts the wait. |
+| And no longer | Held traffic always has a deadline. The marker ends the holding. So does `advance`, or any call that takes something out, once the deadline has come, and `next_deadline` is the soonest one. | The old tower's wait for the gateway's marker, and when a stay closes. |
+| Stragglers | A forwarded packet for an open stay is a straggler exactly when the holding is over. It's counted, and isn't stored. | Packets for a stay that has closed, and the sum in `counts.lost()`. |
+| Shares | The chains of all of a phone's stays never hold more than `Limits.share` slots between them, and `slots_used_by` is their real number. | That a packet is accepted when there's room for it. |
+| Nothing vanishes | Each slot is in just one chain, which is the vacant one or an open stay's. `counts.received` is the number of calls of `receive`, and equals the slots in use plus the other counts of packets. | Which count a packet goes in, apart from `delivered` and a straggler's. |
+| Splicing | A splice leaves the front chain's packets and then the back one's, in order and unchanged, and writes at most one slot. | That it takes constant time. |
 
-Everything else is tested: the chains against lists, a tower against a plain model under random calls, and the whole network under random moves by several phones at once. Those tests check that no phone gets a packet twice or out of order, that no move loses one given sound links, room and time, and that every packet is counted. test/full_pool.stet moves 100,000 phones and two million packets.
+A tower forgets a phone with its last stay. So from one tower or visit to the next, the order depends on your passing the phone's last number to `wake`. The proof about what's transmitted is in proved.stet, and uses a callback that records each packet. The compiler also checks that `receive`, `receive_marker`, `advance` and taking a packet out never allocate.
+
+What `forward_next` sends, that a move loses nothing given sound links, room and time, and all of the simulated network are only tested:
+- The chains are compared with lists, and a tower with a plain model under random calls.
+- The whole network runs random moves by several phones at once. Other tests plant repeated, late and mixed-up packets, to show that its phones notice them.
+- test/splice_times.stet times an end marker, a timeout, a canceled move, a finished move and a detach, with a million packets in each of the stay's chains. test/long_splices.stet cancels a million moves in a row.
+- test/full_pool.stet moves 100,000 phones and two million packets.
 
 NOTES.md has the choices that were made where the spec is silent.
