@@ -383,6 +383,11 @@ pub fn Buffer.receive(
   claim if route is :forwarded and is_open { (result == :dropped(:straggler)) == not is_holding }
   claim @counts.stragglers == old @counts.stragglers + Int(result == :dropped(:straggler))
 
+  // A packet that the phone is known to have takes no slot, and displaces nothing.
+  claim if is_open and (old self).is_old_to_phone(id.index, sequence) {
+    result is :dropped(_) and @keeps_held_slots(old self, id.index)
+  }
+
   claim @keeps_holding(old self, id.index)
   claim every other in 0..@stays.size { other == id.index or @leaves_hold_alone(old self, other) }
   claim @now == max(old @now, now)
@@ -912,6 +917,12 @@ spec fn Buffer.leaves_hold_alone(self, before: Buffer, index: Int) -> Bool {
 
 spec fn Buffer.is_current(self, id: StayId) -> Bool {
   @is_open(id.index) and @stays[id.index].generation == id.generation
+}
+
+// Whether the stay's phone is known to have this packet or a later one.
+spec fn Buffer.is_old_to_phone(self, index: u32, sequence: Int) -> Bool {
+  stay = @stays.get(index) else return false
+  @phones.accounts.get(stay.account) is some(account) and sequence <= account.last_received
 }
 
 internal spec fn Buffer.is_stay_of(self, id: StayId, phone: u64) -> Bool {
