@@ -18,6 +18,7 @@
 
 ## Other rules
 - When there's no room, the packet that's arriving is dropped. The exception is a forwarded packet, which takes the slot of its stay's oldest held one, so that new traffic can't shut out the backlog.
+- A packet that the phone is known to have is dropped as it comes in, and `wake` frees any that were ready in its stay. They count as `already_received`, and not as lost.
 - A tower that the phone has left waits the same timeout for the gateway's end marker, and then sends its own anyway. If it's still waiting for an earlier tower's marker, that wait comes first, and starts no later than the news that the phone has left.
 - The old tower keeps what it has forwarded until the gateway switches, and those packets count toward the phone's share. After the switch a move can't be canceled, and going back is a second move.
 - A wait runs out at its deadline exactly, so a forwarded packet that comes at that instant is a straggler.

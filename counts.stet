@@ -7,6 +7,7 @@ pub type Drop =
   | pool_full
   | too_large  // It didn't fit in a slot.
   | out_of_order  // It was a repeat, or a later packet had overtaken it.
+  | already_received  // It's new to its stay, but the phone has it or a later one.
   | canceled  // It was forwarded for a move that's been canceled, so the old tower still has it.
 
 // Each packet that was received is either still in the pool or in exactly one of the other counts
@@ -18,13 +19,14 @@ pub data Counts {
   // It was forwarded, and the move can no longer be canceled.
   handed_over: Int = 0,
 
-  // The phone already had this packet or a later one.
+  // The phone already had this packet or a later one, whether that was known as it came in or only
+  // once it was in the pool.
   already_received: Int = 0,
 
   // It was waiting when its stay was closed.
   discarded: Int = 0,
 
-  // One for each kind of Drop.
+  // One for each other kind of Drop.
   stragglers: Int = 0,
   over_share: Int = 0,
   pool_full: Int = 0,
@@ -63,6 +65,7 @@ pub fn add_drop(edit counts: Counts, reason: Drop) {
     :pool_full => counts.pool_full += 1
     :too_large => counts.too_large += 1
     :out_of_order => counts.out_of_order += 1
+    :already_received => counts.already_received += 1
     :canceled => counts.canceled += 1
   }
 }

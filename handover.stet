@@ -279,7 +279,7 @@ pub fn Buffer.sleep(edit self, id: StayId) fails Refusal {
 }
 
 // Starts delivering to a phone that has woken or arrived. The phone says which packet it got last,
-// if it has had any, and is only sent later ones.
+// if it has had any, and is only sent later ones. Earlier ones that were ready are freed.
 pub fn Buffer.wake(edit self, id: StayId, last_received: Sequence?) fails Refusal {
   claim if succeeds and last_received is some(last) {
     @has_noted(old self, @stays[id.index].account, last)
@@ -290,6 +290,7 @@ pub fn Buffer.wake(edit self, id: StayId, last_received: Sequence?) fails Refusa
   index = @find(id) else fail :unknown_stay
   if @stays[index].state.destination() is not none { fail :moving }
   if last_received is some(last) { _ = @phones.try_advance(@stays[index].account, last) }
+  @free_already_received(index)
   @set_state(index, :awake)
 }
 
@@ -677,6 +678,7 @@ fn Buffer.receive_direct(edit self, index: u32, sequence: Sequence, payload: [u8
   if @stays[index].is_holding { @start_timer(index) }
 
   if sequence <= @stays[index].last_queued { return @drop(:out_of_order) }
+  if @phone_has(index, sequence) { return @drop(:already_received) }
   if payload.size > @limits.slot_size { return @drop(:too_large) }
   if charge_slot(edit @phones, @stays[index].account, @pool) is some(shortage) {
     return @drop(shortage)
@@ -708,6 +710,7 @@ fn Buffer.receive_forwarded(edit self, index: u32, sequence: Sequence, payload: 
 
   if not @stays[index].is_holding { return @drop(:straggler) }
   if not @fits_before_held(@stays[index], sequence) { return @drop(:out_of_order) }
+  if @phone_has(index, sequence) { return @drop(:already_received) }
   if payload.size > @limits.slot_size { return @drop(:too_large) }
   if charge_slot(edit @phones, @stays[index].account, @pool) is some(shortage) {
     if @stays[index].held.is_empty() { return @drop(shortage) }
@@ -731,6 +734,26 @@ fn Buffer.receive_forwarded(edit self, index: u32, sequence: Sequence, payload: 
 fn Buffer.fits_before_held(self, stay: Stay, sequence: Sequence) -> Bool {
   if @pool.first_sequence(stay.held) is some(first_held) and sequence >= first_held { return false }
   sequence > stay.last_forwarded
+}
+
+fn Buffer.phone_has(self, index: u32, sequence: Sequence) -> Bool {
+  sequence <= @phones.account(@stays[index].account).last_received
+}
+
+// Frees the ready packets that the phone turns out to have, so that they don't use up its share.
+fn Buffer.free_already_received(edit self, index: u32) {
+  proved require @is_open(index), not @to_forward.has(index)
+  claim @has_holds_of(old self) and @has_numbers_of(old self)
+
+  edit stay = @stays[index]
+  last = @phones.account(stay.account).last_received
+  while @pool.first_sequence(stay.ready) is some(first) and first <= last {
+    _ = @pool.free_first(edit stay.ready)
+    @phones.refund(stay.account, 1)
+    @counts.already_received += 1
+  }
+
+  if stay.ready.is_empty() { @to_deliver.remove(index) }
 }
 
 // Counts a slot against a phone's share, or returns why it can't have one.

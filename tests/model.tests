@@ -100,6 +100,7 @@ pub fn Model.obey(edit self, n: Int, command: Command) -> Refusal? {
     :wake(last) => {
       visit.is_awake = true
       if last is some(sequence) { _ = @note_received(visit.phone, sequence) }
+      @free_already_received(n)
     }
     :begin_move => {
       visit.is_awake = false
@@ -236,6 +237,8 @@ fn Model.objection(self, visit: Visit, route: Route, sequence: Int, payload: [u8
 
   if not is_in_order {
     :out_of_order
+  } else if sequence <= @last_received(visit.phone) {
+    :already_received
   } else if payload.size > @limits.slot_size {
     :too_large
   } else {
@@ -254,14 +257,26 @@ fn Model.drop(edit self, reason: Drop) -> Verdict {
   @counts.pool_full += Int(reason is :pool_full)
   @counts.too_large += Int(reason is :too_large)
   @counts.out_of_order += Int(reason is :out_of_order)
+  @counts.already_received += Int(reason is :already_received)
   @counts.canceled += Int(reason is :canceled)
   :dropped(reason)
 }
 
+fn Model.last_received(self, phone: u64) -> Int {
+  @phones_last.get(phone) else panic("an open visit's phone is known")
+}
+
 fn Model.note_received(edit self, phone: u64, sequence: Int) -> Bool {
-  last = @phones_last.get(phone) else panic("an open visit's phone is known")
+  last = @last_received(phone)
   @phones_last[phone] = max(last, sequence)
   sequence > last
+}
+
+fn Model.free_already_received(edit self, n: Int) {
+  last = @last_received(@visits[n].phone)
+  before = @visits[n].packets.size
+  @visits[n].packets.retain(packet => packet.standing is :held or packet.sequence > last)
+  @counts.already_received += before - @visits[n].packets.size
 }
 
 fn Model.switch(edit self, n: Int) {
