@@ -57,6 +57,19 @@ test "a phone that never wakes fills its share, and its interruption never ends"
   expect report.received == 48 and report.lost_at_towers() == 500 - 48 - 256
 }
 
+test "a phone that sleeps through the last of its traffic is interrupted, however late that is" {
+  events: List<Event> = [Event { at: 1s, action: :sleep }]
+  report = run(Scenario { events, gateway_link: Link { delay: 300ms } })
+  expect report.still_buffered == 150 and report.summary() == [(:sleep, 998, 302)]
+}
+
+test "a phone that dozes off again, partway through its backlog, is interrupted again" {
+  report = report_for([(500, :sleep), (2000, :wake), (2005, :sleep)])
+  expect report.still_buffered == 212
+  expect report.summary() == [(:sleep, 499, 1501), (:sleep, 2004, 0)]
+  expect not report.interruptions[1].has_ended
+}
+
 test "a tower with no stay to spare stops the run" {
   limits = Limits { slots: 8, share: 8, stays: 1, marker_timeout: 1s }
   events: List<Event> = [Event { at: 0s, action: :move_to(1) }]
