@@ -71,7 +71,7 @@ A lost end marker                500       500     0  31ms (move), 92ms (marker 
 A canceled move                  500       500     0  21ms (canceled move)
 A second move during the first   500       500     0  31ms (move), 32ms (move)
 A long backlog on a slow link    500       414    86  431ms (move)
-An unreachable phone             500        48   196  901ms+ (sleep)
+An unreachable phone             500        48   196  906ms+ (sleep)
 ```
 
 ## Speed

@@ -48,7 +48,8 @@ pub data Scenario {
   retune_time: Duration = 30ms,
   switch_time: Duration = 10ms,  // From a phone's arrival until the gateway sends to its new tower.
 
-  // A silence is an interruption if it's more than this much longer than the packet interval.
+  // A silence is an interruption if it's more than this much longer than the packet interval, or if
+  // the run ends with packets still waiting for the phone.
   tolerance: Duration = 5ms,
   seed: u64 = 0,
 }
@@ -65,7 +66,8 @@ pub type Cause =
   | traffic      // None of those: packets were lost or slow, or the radio was busy.
 
 // It runs from the last packet that the phone got before it to the first one after it. One that
-// never ended is measured to the end of the scenario's duration.
+// never ended is measured to when the traffic stops reaching the towers, which is the scenario's
+// duration plus the gateway link's delay. If it began after that, its length is 0.
 pub data Interruption {
   phone: u32,
   cause: Cause,
@@ -380,16 +382,18 @@ fn is_noticeable(silence: Interruption, scenario: Scenario) -> Bool {
 
 fn Network.finish(take self) -> Report {
   var report = take @report
+  end_of_traffic = @scenario.duration + @scenario.gateway_link.delay
   for number, phone in @phones {
     silence = Interruption {
       phone: u32(number),
       cause: phone.outage else :traffic,
       began: phone.silent_since,
-      length: @scenario.duration - phone.silent_since,
+      length: max(end_of_traffic - phone.silent_since, 0s),
       has_ended: false,
     }
 
-    if is_noticeable(silence, @scenario) { report.interruptions.push(silence) }
+    is_waiting = @towers[phone.stay.tower].slots_used_by(silence.phone) > 0
+    if is_waiting or is_noticeable(silence, @scenario) { report.interruptions.push(silence) }
   }
 
   report.interruptions.sort_by(interruption => interruption.began)

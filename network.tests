@@ -52,7 +52,7 @@ test "a second move may come before the first one's marker, and may go back" {
 
 test "a phone that never wakes fills its share, and its interruption never ends" {
   report = report_for([(100, :sleep)])
-  expect report.summary() == [(:sleep, 99, 901)] and not report.interruptions[0].has_ended
+  expect report.summary() == [(:sleep, 99, 906)] and not report.interruptions[0].has_ended
   expect report.still_buffered == 256 and report.most_slots_for_one_phone == 256
   expect report.received == 48 and report.lost_at_towers() == 500 - 48 - 256
 }
