@@ -91,6 +91,11 @@ test "a sleep or a timeout that lasts for years doesn't take years to simulate" 
   expect run(Scenario { events, limits }).is_lossless()
 }
 
+test "a year of one packet a day doesn't take long to simulate" {
+  report = run(Scenario { events: [], packet_interval: 24h, duration: 365 * 24h })
+  expect report.sent == 365 and report.is_lossless() and report.summary() == []
+}
+
 // The tests of the whole network rely on faults being counted, so these show that they are.
 fn faults_after(sequences: [Int]) -> Int {
   var network = Network.new(Scenario { events: [] })
