@@ -1,5 +1,6 @@
 // Laws of the interruptions that the simulated network reports.
 
+import handover { Limits }
 import random
 import ../network { Action, Event, Interruption, Link, Scenario }
 
@@ -38,4 +39,45 @@ test "naps cost the same, however far away the gateway is" (seed: u64) {
 
   expect network.run(far).interruptions
     == network.run(near).interruptions.map(gap => Interruption { ..gap, began: gap.began + extra })
+}
+
+// A millisecond becomes more than a day, so this can't finish if any quiet time is stepped through.
+test "slowing everything down gives the same report, slowed down, for the same work" (seed: u64) {
+  factor = 100_000_000
+  actions: List<Action> = [
+    :sleep,
+    :wake,
+    :move_to(1),
+    :cancel_move,
+    :lose_marker(:direct),
+    :lose_marker(:forwarded),
+  ]
+
+  // These rates are per millisecond and can't be slowed, so they're too high to matter.
+  quick = Scenario {
+    ..random_scenario(seed, actions),
+    radio_packets_per_ms: 1000,
+    forwarded_packets_per_ms: 1000,
+  }
+
+  slow = Scenario {
+    ..quick,
+    events: quick.events.map(event => Event { ..event, at: event.at * factor }),
+    limits: Limits { ..quick.limits, marker_timeout: quick.limits.marker_timeout * factor },
+    packet_interval: quick.packet_interval * factor,
+    duration: quick.duration * factor,
+    gateway_link: Link { delay: quick.gateway_link.delay * factor },
+    tower_link: Link { delay: quick.tower_link.delay * factor },
+    retune_time: quick.retune_time * factor,
+    switch_time: quick.switch_time * factor,
+    tolerance: quick.tolerance * factor,
+  }
+
+  var expected = network.run(quick)
+  for edit gap in expected.interruptions {
+    gap.began *= factor
+    gap.length *= factor
+  }
+
+  expect network.run(slow) == expected
 }
