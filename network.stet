@@ -109,7 +109,7 @@ pub fn run(scenario: Scenario) -> Report fails Refusal {
     is_busy = network.step()
     network.now += tick
     if not is_busy {
-      // Skip the quiet time, since a timeout or a sleep may last for days.
+      // Skip the quiet time, since a timeout, a sleep or the gap between packets may last for days.
       due = network.next_due(events.get(next_event)?.at) else return network.finish()
       network.now = max(network.now, due.round_up(tick))
     }
@@ -234,7 +234,7 @@ fn Network.step(edit self) -> Bool fails Refusal {
   @send_from_gateway()
   while @in_flight.next_arrival(@now) is some(message) { @handle(message) }
 
-  var is_busy = @now < @scenario.duration
+  var is_busy = false
   for tower in 0..@towers.size {
     is_busy |= @use_radio(tower)
     is_busy |= @forward(tower)
@@ -243,18 +243,23 @@ fn Network.step(edit self) -> Bool fails Refusal {
   is_busy
 }
 
-// The time of the next event, arrival or timeout, if there is one.
+// The time of the next event, packet, arrival or timeout, if there is one.
 fn Network.next_due(self, next_event: Duration?) -> Duration? {
   var times = @towers.filter_map(tower => tower.next_deadline().map(due => due - start_of_run()))
   if @in_flight.next_due() is some(due) { times.push(due) }
+  if @next_packet_due() is some(due) { times.push(due) }
   if next_event is some(due) { times.push(due) }
   times.min()
 }
 
+// When the gateway sends next, unless it has finished.
+fn Network.next_packet_due(self) -> Duration? {
+  due = @scenario.packet_interval * @next_sequence
+  if due < @scenario.duration { due } else { none }
+}
+
 fn Network.send_from_gateway(edit self) {
-  loop {
-    due = @scenario.packet_interval * @next_sequence
-    if due > @now or due >= @scenario.duration { return }
+  while @next_packet_due() is some(due) and due <= @now {
     for phone in 0..@scenario.phones {
       to = @phones[phone].gateway_sends_to
       payload = payload_for(phone, @next_sequence)
