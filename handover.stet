@@ -177,6 +177,12 @@ pub type Buffer {
   claim @stays.sum(stay => stay.size()) + @pool.vacant_slots() == @limits.slots
   claim every pub method except [receive] { @counts.received == old @counts.received }
 
+  // Only a delivery counts as one, and only a packet that's coming in can be a straggler.
+  claim every pub method except [deliver_next, deliver_to] {
+    @counts.delivered == old @counts.delivered
+  }
+  claim every pub method except [receive] { @counts.stragglers == old @counts.stragglers }
+
   // Held traffic always has a deadline, which is at most the timeout away. The first timer is the
   // soonest.
   claim every stay in @stays { stay.held.size == 0 or stay.deadline is not none }
@@ -204,6 +210,14 @@ pub type Buffer {
   // stay but the one that they're given, and say what they do to that one.
   claim every pub method except [receive, receive_marker, finish_move, detach, cancel_arrival] {
     every index in 0..@stays.size { @leaves_hold_alone(old self, index) }
+  }
+
+  // Once a stay has stopped holding, it never starts again, so no later call lets stragglers in.
+  claim every pub method {
+    every index, stay in @stays {
+      earlier = (old @stays)[index]
+      if earlier.is_open() and stay.is_holding { earlier.is_holding }
+    }
   }
 
   // While a phone has a stay here, only waking or a delivery changes its last number, and they only
@@ -974,6 +988,7 @@ spec fn Buffer.has_readied_only(
 // What the passing of time leaves as it was.
 spec fn Buffer.has_only_waited(self, before: Buffer) -> Bool {
   @counts.stragglers == before.counts.stragglers
+    and @counts.delivered == before.counts.delivered
     and @stays.size == before.stays.size
     and every index, stay in @stays {
       earlier = before.stays[index]
