@@ -759,6 +759,13 @@ fn Buffer.free_already_received(edit self, index: u32) {
   proved require @is_open(index), not @to_forward.has(index)
   claim @has_holds_of(old self) and @has_numbers_of(old self)
 
+  // No packet that the phone lacks is freed.
+  claim every slot in (old @pool).slots_in(old @stays[index].ready) {
+    if slot < @limits.slots and not @is_old_to_phone(index, (old @pool).sequence(slot)) {
+      @pool.slots_in(@stays[index].ready).has(slot)
+    }
+  }
+
   edit stay = @stays[index]
   last = @phones.account(stay.account).last_received
   while @pool.first_sequence(stay.ready) is some(first) and first <= last {
