@@ -41,13 +41,14 @@ fn main() {
 | A move begins | `begin_move`, with the new stay's address | `prepare_arrival`, first |
 | The phone arrives | | `wake`, with the last packet that the phone got |
 | The gateway has switched | `finish_move` | |
-| The move is canceled before that | `cancel_move`, then `wake` | `cancel_arrival` |
+| The move is canceled before that | `cancel_move`, then `wake` | `cancel_arrival`, once `cancel_move` has succeeded |
 | The phone moves on before the marker has come | | `begin_move`, as for any move |
 
 - `attach` and `detach` open and close a stay with no move. `sleep` and `wake` pause and resume delivery.
-- Pass in what arrives with `receive` and `receive_marker`. Take out what's ready with `forward_next` and `deliver_next`, or `deliver_to` for one phone. When there's nothing to send, ask again at `next_deadline()`.
-- `backlog` says what a stay has waiting, and `counts` what became of every packet. `counts.lost()` is this tower's view, so it also counts a straggler that was only a repeat, or a packet that had no room here during a move that was then canceled.
+- Pass in what arrives with `receive` and `receive_marker`. Take out what's ready with `forward_next` and `deliver_next`, or `deliver_to` for one phone. When there's nothing to send, ask again at `next_deadline()`. A packet counts as sent even if your callback fails.
+- `backlog` says what a stay has waiting, and `counts` what became of every packet. `counts.lost()` is this tower's view, so it also counts a straggler that was only a repeat, or a packet that had no room here during a move that was then canceled. It leaves out a packet that was overtaken on its link, which is in `counts.out_of_order` with the repeats, so watch that count too.
 - The gateway has to number each phone's packets in rising order, without wrapping. Widen a 16- or 32-bit number before you pass it in.
+- Every new `Buffer` gives out the same stay ids. If a tower restarts, discard what was addressed to its old buffer, or it may reach the wrong phone.
 
 ## The simulated network
 `network.run` plays a script of sleeps, moves, cancellations and lost markers against real buffers, on links that can delay, lose, repeat and reorder. It reports each interruption's length, to the millisecond.

@@ -32,7 +32,7 @@ pub data Limits {
 } where 1 <= share <= slots and marker_timeout >= 0s
 
 // Names a stay in the buffer that opened it. Once that stay closes, its id doesn't name a later
-// one.
+// one. But every new Buffer gives out the same ids, even one that replaces another.
 pub data StayId { index: u32, generation: u32 }
 
 // A stay at some tower. The caller chooses the towers' numbers, and the buffer only repeats them.
@@ -363,7 +363,8 @@ pub fn Buffer.cancel_move(edit self, id: StayId) fails Refusal {
 }
 
 // Calls off a move at the new tower, and closes the stay. Its packets aren't counted as lost, since
-// the old tower still has them.
+// the old tower still has them. This tower can't check that, so call it only once the old tower's
+// cancel_move has succeeded.
 pub fn Buffer.cancel_arrival(edit self, id: StayId) fails Refusal {
   claim if fails { identical(self, old self) } else { not @is_open(id.index) }
   claim every other in 0..@stays.size { other == id.index or @leaves_hold_alone(old self, other) }
@@ -498,7 +499,8 @@ pub fn Buffer.deliver_to<E>(
 }
 
 // Passes send the next thing for another tower, or returns false if there's none. Stays take turns.
-// A stay's end marker comes after all of its packets, and closes it.
+// A stay's end marker comes after all of its packets, and closes it. What's passed to send counts
+// as sent even if send fails, so to try a packet again, keep a copy.
 pub fn Buffer.forward_next<E>(
   edit self,
   now: MonotonicTime,

@@ -225,8 +225,8 @@ fn Network.begin_move(edit self, number: u32, tower: u32) fails Refusal {
 fn Network.call_off_move(edit self, number: u32) fails Refusal {
   from = @phones[number].stay
   to = @phones[number].moving_to.take() else return
-  @towers[to.tower].cancel_arrival(to.stay)
   @towers[from.tower].cancel_move(from.stay)
+  @towers[to.tower].cancel_arrival(to.stay)
 }
 
 // Runs one tick, and returns whether there may be more to send in the next.

@@ -1,0 +1,43 @@
+// What README.md warns callers of. Each of these is an open question in NOTES.md.
+
+import ./helpers { ann, at, bob, carry, drain, move, new_tower, send }
+
+test "a new buffer takes a packet for the one it replaced as its own" {
+  var before_restart = new_tower(), tower = new_tower()
+  stale = before_restart.attach(ann)
+  _ = tower.attach(bob)
+  expect send(edit tower, stale, [7]) == [:queued] and tower.slots_used_by(bob) == 1
+}
+
+test "an overtaken packet is counted as out of order, and not as lost" {
+  var tower = new_tower()
+  stay = tower.attach(ann)
+  send(edit tower, stay, [1, 0])
+  expect drain(edit tower) == [1] and tower.counts.out_of_order == 1 and tower.counts.lost() == 0
+}
+
+type LinkDown {}
+
+test "a packet counts as sent even if the callback fails, and the rest still follow" {
+  var a = new_tower(), b = new_tower()
+  at_a = a.attach(ann)
+  send(edit a, at_a, [0, 1, 2])
+  expect a.deliver_next(at(0), _ => { fail LinkDown {} }) fails LinkDown {}
+  _ = move(edit a, at_a, edit b)
+  a.receive_marker(at_a, :direct, at(0))
+  expect a.forward_next(at(0), (_, _) => { fail LinkDown {} }) fails LinkDown {}
+  expect carry(edit a, edit b) == "2 end"
+  expect a.counts.delivered == 1 and a.counts.handed_over == 2 and a.counts.lost() == 0
+}
+
+test "until new traffic comes, only the old tower knows that it's too late to cancel" {
+  var a = new_tower(), b = new_tower()
+  at_a = a.attach(ann)
+  send(edit a, at_a, [0, 1])
+  at_b = move(edit a, at_a, edit b)
+  _ = carry(edit a, edit b)
+  a.finish_move(at_a, at(0))
+  expect a.cancel_move(at_a) fails :too_late
+  expect b.cancel_arrival(at_b) succeeds
+  expect a.counts.handed_over == 2 and b.counts.canceled == 2
+}
