@@ -83,19 +83,20 @@ The proofs are about one tower, under any calls in any order. They cover the cal
 
 | Rule | Proved | Only tested |
 |-|-|-|
-| Never twice or out of order | For as long as a phone has a stay at the tower, the numbers that `deliver_next` and `deliver_to` transmit to it keep rising, and are above any that it gave to `wake`. No other call changes its last number. | That a packet goes out with the phone, number and bytes that it came in with, and that one which is ready does go out. |
+| Never twice or out of order | For as long as a phone has a stay at the tower, the numbers that `deliver_next` and `deliver_to` transmit to it keep rising, and are above any that it gave to a `wake` that succeeded. No other call changes its last number. | That a packet goes out with the phone, number and bytes that it came in with, that one which is ready does go out, and that `sleep` stops delivery. |
 | New traffic waits | An arriving stay holds until the old tower's marker for that stay or its deadline, unless `detach` or `cancel_arrival` closes it. Until then a new packet is held or dropped, and never made ready. The deadline is a whole timeout away when it's set, and doesn't move. | Which packet or signal starts the wait. |
-| And no longer | Held traffic always has a deadline. The marker ends the holding. So does `advance`, or any call that takes something out, once the deadline has come, and `next_deadline` is the soonest one. | The old tower's wait for the gateway's marker, and when a stay closes. |
-| Stragglers | A forwarded packet for an open stay is a straggler exactly when the holding is over. It's counted, and isn't stored. | Packets for a stay that has closed, and the sum in `counts.lost()`. |
-| Shares | The chains of all of a phone's stays never hold more than `Limits.share` slots between them, and `slots_used_by` is their real number. | That a packet is accepted when there's room for it. |
+| And no longer | Held traffic always has a deadline. The marker ends the holding. So does `advance`, or any call that takes something out, once the deadline has come, and `next_deadline` is the soonest one. | That what was held is then delivered, the old tower's wait for the gateway's marker, and when a stay closes. |
+| Stragglers | A forwarded packet for an open stay is a straggler exactly when the holding is over, and holding never resumes. A straggler is counted, and isn't stored. | Packets for a stay that has closed, and the sum in `counts.lost()`. |
+| Shares | The chains of all of a phone's stays never hold more than `Limits.share` slots between them, and `slots_used_by` is their real number. A packet that the phone is already known to have is dropped, and displaces no held one. | That a packet is accepted when there's room for it, and that `wake` frees the ones that the phone turns out to have. |
 | Nothing vanishes | Each slot is in just one chain, which is the vacant one or an open stay's. `counts.received` is the number of calls of `receive`, and equals the slots in use plus the other counts of packets. | Which count a packet goes in, apart from `delivered` and a straggler's. |
-| Splicing | A splice leaves the front chain's packets and then the back one's, in order and unchanged, and writes at most one slot. | That it takes constant time. |
+| Splicing | A splice leaves the front chain's packets and then the back one's, in order and unchanged, and changes at most one slot. | That it takes constant time. |
 
-A tower forgets a phone with its last stay. So from one tower or visit to the next, the order depends on your passing the phone's last number to `wake`. The proof about what's transmitted is in proved.stet, and uses a callback that records each packet. The compiler also checks that `receive`, `receive_marker`, `advance` and taking a packet out never allocate.
+A tower forgets a phone with its last stay. So from one tower or visit to the next, the order depends on your passing the phone's last number to `wake`. The proof about what's transmitted is in proved.stet, and uses a callback that records each packet. The compiler also checks that `receive`, `receive_marker` and `advance` never allocate. In the calls that send, it checks only the step that takes a packet off its chain.
 
 What `forward_next` sends, that a move loses nothing given sound links, room and time, and all of the simulated network are only tested:
 - The chains are compared with lists, and a tower with a plain model under random calls.
 - The whole network runs random moves by several phones at once. Other tests plant repeated, late and mixed-up packets, to show that its phones notice them.
+- The reported interruptions are compared between random scripts and the same ones delayed or slowed down.
 - test/splice_times.stet times an end marker, a timeout, a canceled move, a finished move and a detach, with a million packets in each of the stay's chains. test/long_splices.stet cancels a million moves in a row.
 - test/full_pool.stet moves 100,000 phones and two million packets.
 
