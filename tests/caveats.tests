@@ -1,4 +1,4 @@
-// What README.md warns callers of. Each of these is an open question in NOTES.md.
+// What README.md warns callers of.
 
 import ./helpers { ann, at, bob, carry, drain, move, new_tower, send }
 
