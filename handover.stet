@@ -32,8 +32,8 @@ pub data Limits {
 } where 1 <= share <= slots and marker_timeout >= 0s
 
 // Names a stay in the buffer that opened it. Once that stay closes, its id doesn't name a later
-// one. But every new Buffer gives out the same ids, even one that replaces another.
-pub data StayId { index: u32, generation: u32 }
+// one. Buffers with different start numbers never give out the same id.
+pub data StayId { start_number: u64, index: u32, generation: u32 }
 
 // A stay at some tower. The caller chooses the towers' numbers, and the buffer only repeats them.
 pub data Address { tower: u32, stay: StayId }
@@ -113,6 +113,7 @@ fn Stay.new(index: Size) -> Stay {
 
 pub type Buffer {
   pub readonly limits: Limits,
+  pub readonly start_number: u64,
   pub readonly counts: Counts,
   pool: Pool,
   phones: Phones,
@@ -231,13 +232,15 @@ pub type Buffer {
     }
   }
 
-// Reserves all of the memory that the buffer needs.
-pub fn Buffer.new(limits: Limits) -> Buffer {
+// Reserves all of the memory that the buffer needs. Give each new buffer a different start number,
+// such as a count of restarts or a random draw. The buffer can't check that you have.
+pub fn Buffer.new(limits: Limits, start_number: u64) -> Buffer {
   var vacant_stays = Queue.new(limits.stays)
   for index in 0..limits.stays { vacant_stays.add(index) }
 
   Buffer {
     limits,
+    start_number,
     counts: Counts {},
     pool: Pool.new(limits.slots, limits.slot_size, chain_count: 3 * Int(limits.stays)),
     phones: Phones.new(limits.stays, limits.share),
@@ -577,7 +580,7 @@ fn Buffer.open(edit self, phone: u64, state: State, is_holding: Bool) -> StayId 
     account: @phones.add_stay(phone),
   }
 
-  StayId { index, generation }
+  StayId { start_number: @start_number, index, generation }
 }
 
 // Frees and counts all of the stay's packets, and closes it.

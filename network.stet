@@ -157,7 +157,7 @@ type Network {
 fn Network.new(scenario: Scenario) -> Network fails Refusal {
   var network = Network {
     scenario,
-    towers: List.filled_by(scenario.towers, _ => Buffer.new(scenario.limits)),
+    towers: List.filled_by(scenario.towers, n => Buffer.new(scenario.limits, start_number: u64(n))),
     in_flight: InFlight<Message>.new(scenario.seed),
   }
 

@@ -2,7 +2,8 @@ import ./handover { Limits }
 
 // A listener that heard nothing would meet the claims on order too.
 test "the proofs' listener hears all that its phone is sent, and nothing else" {
-  var tower = Buffer.new(Limits { slots: 8, share: 4, stays: 2, marker_timeout: 100ms })
+  limits = Limits { slots: 8, share: 4, stays: 2, marker_timeout: 100ms }
+  var tower = Buffer.new(limits, start_number: 1)
   now = MonotonicTime.distant_past()
   stay = tower.prepare_arrival(7)
   other = tower.attach(8)

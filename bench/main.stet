@@ -1,6 +1,6 @@
 // Times the buffer with many phones, and with backlogs of very different lengths.
 import random
-import ../handover { Address, Buffer, Limits, StayId }
+import ../handover { Address, Buffer, Limits }
 
 const packets = 10_000_000
 const burst = 32
@@ -11,7 +11,8 @@ fn nanoseconds_each(elapsed: Duration, count: Int) -> Text {
 
 // Packets come in bursts, for phones that are chosen at random, and go straight out again.
 fn time_traffic(phones: u32, payload_size: Size) {
-  var tower = Buffer.new(Limits { slots: 65_536, share: 256, stays: phones, marker_timeout: 100ms })
+  limits = Limits { slots: 65_536, share: 256, stays: phones, marker_timeout: 100ms }
+  var tower = Buffer.new(limits, start_number: 1)
   var rng = random.new(1), bytes = 0
   stays = List.filled_by(phones, phone => tower.attach(u64(phone)))
   payload = List.filled(payload_size, u8(1))
@@ -34,7 +35,7 @@ fn time_traffic(phones: u32, payload_size: Size) {
 // Each round forwards one packet and cancels the move, which splices it back onto the backlog.
 fn time_splices(backlog: u32) {
   limits = Limits { slots: backlog, slot_size: 1, share: backlog, stays: 1, marker_timeout: 100ms }
-  var tower = Buffer.new(limits)
+  var tower = Buffer.new(limits, start_number: 1)
   now = Clock.monotonic()
   stay = tower.attach(7)
   for sequence in 0..backlog { tower.receive(stay, :direct, sequence, "x", now) }
@@ -42,7 +43,7 @@ fn time_splices(backlog: u32) {
   rounds = 10_000_000
   start = Clock.monotonic()
   for _ in 0..rounds {
-    tower.begin_move(stay, Address { tower: 1, stay: StayId { index: 0, generation: 1 } })
+    tower.begin_move(stay, Address { tower: 1, stay })
     _ = tower.forward_next(now, (_, _) => {})
     tower.cancel_move(stay)
   }

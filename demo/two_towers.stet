@@ -3,7 +3,7 @@ import ../handover { Address, Buffer, Limits }
 
 fn main() {
   limits = Limits { slots: 4096, share: 256, stays: 1000, marker_timeout: 100ms }
-  var north = Buffer.new(limits), south = Buffer.new(limits)
+  var north = Buffer.new(limits, start_number: 1), south = Buffer.new(limits, start_number: 2)
   now = Clock.monotonic()
 
   // Packet 0 is still waiting in the north when the phone heads south.

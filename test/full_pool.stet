@@ -15,7 +15,7 @@ fn main() {
     marker_timeout: 100ms,
   }
 
-  var north = Buffer.new(limits), south = Buffer.new(limits)
+  var north = Buffer.new(limits, start_number: 1), south = Buffer.new(limits, start_number: 2)
   now = Clock.monotonic()
   for phone in 0..phones {
     at_north = north.attach(u64(phone))

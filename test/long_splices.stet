@@ -6,7 +6,7 @@ const backlog = 1_000_000
 
 fn main() {
   limits = Limits { slots: backlog, slot_size: 0, share: backlog, stays: 1, marker_timeout: 1s }
-  var tower = Buffer.new(limits)
+  var tower = Buffer.new(limits, start_number: 1)
   start = Clock.monotonic()
   stay = tower.attach(7)
   for sequence in 0..backlog { tower.receive(stay, :direct, sequence, "", start) }

@@ -31,7 +31,8 @@ fn is_constant_time(occasion: Occasion) -> Bool {
 
 fn time_once(occasion: Occasion, length: u32) -> Duration {
   slots = 3 * length
-  var tower = Buffer.new(Limits { slots, slot_size: 0, share: slots, stays: 1, marker_timeout })
+  limits = Limits { slots, slot_size: 0, share: slots, stays: 1, marker_timeout }
+  var tower = Buffer.new(limits, start_number: 1)
   now = MonotonicTime.distant_past()
   stay = fill_chains(edit tower, length, now)
 

@@ -132,7 +132,8 @@ fn Pair.compare(self) {
 }
 
 test "a tower agrees with the plain one, whatever it's told and in whatever order" (seed: u64) {
-  var rng = random.new(seed), pair = Pair { tower: Buffer.new(limits), model: Model.new(limits) }
+  var rng = random.new(seed)
+  var pair = Pair { tower: Buffer.new(limits, start_number: seed), model: Model.new(limits) }
   for step in 0..600 {
     pair.now += rng.below(3)
     pair.model.advance(pair.now)

@@ -5,8 +5,8 @@ pub const bob: u64 = 1002
 
 pub fn at(ms: Int) -> MonotonicTime { MonotonicTime.distant_past() + ms * 1ms }
 
-pub fn new_tower(slots: u32 = 16, share: u32 = 8) -> Buffer {
-  Buffer.new(Limits { slots, slot_size: 8, share, stays: 4, marker_timeout: 100ms })
+pub fn new_tower(slots: u32 = 16, share: u32 = 8, start_number: u64 = 1) -> Buffer {
+  Buffer.new(Limits { slots, slot_size: 8, share, stays: 4, marker_timeout: 100ms }, start_number)
 }
 
 // Each packet's payload spells its number, so that a mix-up of slots shows.

@@ -78,7 +78,7 @@ test "a closed stay's id never reaches the phone that takes its place" {
   expect tower.slots_used() == 0 and tower.counts.discarded == 2
   expect tower.attach(bob).index == gone.index
 
-  stale = each(gone, StayId { index: 4, generation: 1 })
+  stale = each(gone, StayId { ..gone, index: 4 })
   expect send(edit tower, stale, [2]) == [:dropped(:straggler)]
   expect tower.sleep(stale) fails :unknown_stay
   expect tower.backlog(stale) is none and drain(edit tower) == []
