@@ -132,6 +132,9 @@ pub type Buffer {
 }
   claim @stays.size == @limits.stays and @pool.slot_count() == @limits.slots
 
+  // Every id that it gives out has the start number that it was made with.
+  claim every pub method { @start_number == old @start_number }
+
   // Apart from the vacant one, the pool's chains are just those of the stays.
   claim @pool.chains.size == 3 * @stays.size + 1
   claim every index, stay in @stays {
@@ -235,6 +238,8 @@ pub type Buffer {
 // Reserves all of the memory that the buffer needs. Give each new buffer a different start number,
 // such as a count of restarts or a random draw. The buffer can't check that you have.
 pub fn Buffer.new(limits: Limits, start_number: u64) -> Buffer {
+  claim result.start_number == start_number
+
   var vacant_stays = Queue.new(limits.stays)
   for index in 0..limits.stays { vacant_stays.add(index) }
 
@@ -401,6 +406,9 @@ pub fn Buffer.receive(
   // After the wait, and no sooner, a forwarded packet is a straggler. Each one is counted.
   claim if route is :forwarded and is_open { (result == :dropped(:straggler)) == not is_holding }
   claim @counts.stragglers == old @counts.stragglers + Int(result == :dropped(:straggler))
+
+  // So is any packet that was meant for a buffer with another start number.
+  claim if id.start_number != @start_number { result == :dropped(:straggler) }
 
   // A packet that the phone is known to have takes no slot, and displaces nothing.
   claim if is_open and (old self).is_old_to_phone(id.index, sequence) {
@@ -932,6 +940,29 @@ spec fn Buffer.has_reached(self, time: MonotonicTime) -> Bool {
   @now == time and every stay in @stays { not stay.is_overdue(time) }
 }
 
+// The buffer as it would be if only time had passed.
+internal spec fn Buffer.advanced_to(self, now: MonotonicTime) -> Buffer {
+  var later = self
+  later.advance(now)
+  later
+}
+
+// Whether the two differ in nothing but their counts.
+internal spec fn Buffer.has_state_of(self, other: Buffer) -> Bool {
+  @has_stays_of(other) and identical(@to_forward, other.to_forward)
+}
+
+// The same, except that the turns to forward may differ too.
+spec fn Buffer.has_stays_of(self, other: Buffer) -> Bool {
+  identical(@stays, other.stays)
+    and identical(@pool, other.pool)
+    and identical(@phones, other.phones)
+    and identical(@vacant_stays, other.vacant_stays)
+    and identical(@to_deliver, other.to_deliver)
+    and identical(@timers, other.timers)
+    and @now == other.now
+}
+
 spec fn Stay.holds_at(self, now: MonotonicTime) -> Bool {
   @is_open() and @is_holding and not @is_overdue(now)
 }
@@ -965,7 +996,9 @@ spec fn Buffer.leaves_hold_alone(self, before: Buffer, index: Int) -> Bool {
 }
 
 spec fn Buffer.is_current(self, id: StayId) -> Bool {
-  @is_open(id.index) and @stays[id.index].generation == id.generation
+  id.start_number == @start_number
+    and @is_open(id.index)
+    and @stays[id.index].generation == id.generation
 }
 
 // Whether the stay's phone is known to have this packet or a later one.

@@ -59,6 +59,17 @@ pub type Call =
   | deliver_to(StayId, MonotonicTime)
   | forward_next(MonotonicTime)
 
+// The stay that a call is addressed to, if any, and the time that it gives, if any.
+spec fn Call.address(self) -> (StayId, MonotonicTime?)? {
+  match self {
+    :detach(id) | :sleep(id) | :wake(id, _) => (id, none)
+    :begin_move(id, _) | :cancel_move(id) | :cancel_arrival(id) => (id, none)
+    :receive(id, _, _, _, now) | :receive_marker(id, _, now) => (id, now)
+    :finish_move(id, now) | :deliver_to(id, now) => (id, now)
+    :attach(_) | :prepare_arrival(_) | :advance(_) | :deliver_next(_) | :forward_next(_) => none
+  }
+}
+
 // Makes any calls at all, for as long as the phone has a stay at the tower, and returns the numbers
 // of the packets that it's sent.
 pub fn listen(edit tower: Buffer, phone: u64, calls: [Call]) -> List<Sequence> {
@@ -120,6 +131,15 @@ fn make(edit tower: Buffer, call: Call) -> Heard? fails Refusal {
     (old tower).last_received(packet.phone) is some(last)
       and last < packet.sequence
       and tower.last_received(packet.phone) == packet.sequence
+  }
+
+  // A call that's addressed to a buffer with another start number transmits nothing, and changes no
+  // stay. Time still passes.
+  claim if call.address() is some((id, time)) and id.start_number != old tower.start_number {
+    (fails or result is none)
+      and tower.has_state_of(
+        if time is some(now) { (old tower).advanced_to(now) } else { old tower }
+      )
   }
 
   match call {

@@ -24,6 +24,12 @@ fn Pair.open(edit self, phone: u64, is_moving_in: Bool) {
   @stays.push(id)
 }
 
+// Adds an id that differs from stay n's in just one bit of the start number.
+fn Pair.add_foreign_twin(edit self, n: Int, bit: Int) {
+  @stays.push(StayId { ..@stays[n], start_number: @tower.start_number ^ (u64(1) << bit) })
+  @model.add_foreign_stay()
+}
+
 fn Pair.obey(edit self, n: Int, command: Command) -> Refusal? {
   // The calls that take the time have to notice a timeout for themselves.
   if command is not :finish_move { @tower.advance(at(@now)) }
@@ -80,7 +86,12 @@ fn Pair.forward(edit self) {
 fn Pair.take_step(edit self, edit rng: random.Rng, step: Int) {
   open = List.filled_by(@stays.size, n => n).filter(n => @model.backlog(n) is not none)
   if open.is_empty() or rng.chance(0.05) { return @open(u64(rng.below(2)), rng.chance(0.8)) }
-  n = if rng.chance(0.9) { open[rng.below(open.size)] } else { rng.below(@stays.size) }
+  var n = if rng.chance(0.9) { open[rng.below(open.size)] } else { rng.below(@stays.size) }
+  if rng.chance(0.05) {
+    @add_foreign_twin(n, bit: rng.below(64))
+    n = @stays.size - 1
+  }
+
   route: Route = if rng.chance(0.5) { :direct } else { :forwarded }
   match rng.below(20) {
     0..=7 => {

@@ -78,6 +78,9 @@ pub fn Model.open(edit self, phone: u64, is_moving_in: Bool) -> Refusal? {
   none
 }
 
+// A stay at a buffer with another start number is like one that closed, and wasn't canceled.
+pub fn Model.add_foreign_stay(edit self) { @visits.push(Visit { phone: 0, is_open: false }) }
+
 pub type Command =
   | sleep
   | wake(u8?)
