@@ -1,7 +1,6 @@
 # Notes
 
 ## Open questions
-- **Should stay ids differ after a tower restarts?** They don't, so a packet that's still on its way to the old buffer is accepted for whichever phone now has that id. `Buffer.new` could take a number for each start, which the caller would have to keep or draw.
 - **Should a packet be offered again if the caller fails to send it?** It isn't, and it counts as delivered or handed over. A second try on the radio could break rule 1, but one between towers would be safe.
 
 ## Rules that must always hold
@@ -12,6 +11,7 @@
 5. If the links lose nothing and there's room and time, no move loses a packet, even one that's canceled or overtaken by a second move.
 6. No packet vanishes uncounted, and no slot of the pool leaks.
 7. Splicing a backlog takes the same time however long it is.
+8. Nothing that's addressed to a buffer with another start number reaches a phone or changes a stay.
 
 ## Other rules
 - When there's no room, the packet that's arriving is dropped. The exception is a forwarded packet, which takes the slot of its stay's oldest held one, so that new traffic can't shut out the backlog.

@@ -10,8 +10,11 @@ import mobile/handover { Address, Buffer, Limits }
 
 fn main() {
   limits = Limits { slots: 4096, share: 256, stays: 1000, marker_timeout: 100ms }
-  var north = Buffer.new(limits, start_number: 1), south = Buffer.new(limits, start_number: 2)
   now = Clock.monotonic()
+
+  // A buffer needs a different start number each time that its tower starts.
+  var north = Buffer.new(limits, start_number: u64(Random.below(Int.max_value())))
+  var south = Buffer.new(limits, start_number: u64(Random.below(Int.max_value())))
 
   // Packet 0 is still waiting in the north when the phone heads south.
   at_north = north.attach(phone: 7)
@@ -48,7 +51,8 @@ fn main() {
 - Pass in what arrives with `receive` and `receive_marker`. Take out what's ready with `forward_next` and `deliver_next`, or `deliver_to` for one phone. When there's nothing to send, ask again at `next_deadline()`. A packet counts as sent even if your callback fails.
 - `backlog` says what a stay has waiting, and `counts` what became of every packet. `counts.lost()` is this tower's view, so it also counts a straggler that was only a repeat, or a packet that had no room here during a move that was then canceled. It leaves out a packet that was overtaken on its link, which is in `counts.out_of_order` with the repeats, so watch that count too.
 - The gateway has to number each phone's packets in rising order, without wrapping. Widen a 16- or 32-bit number before you pass it in.
-- Every new `Buffer` gives out the same stay ids. If a tower restarts, discard what was addressed to its old buffer, or it may reach the wrong phone.
+- **It's up to you to give each new `Buffer` a different start number.** It can be any `u64`, such as a count of restarts or a random draw. If a tower restarts with the same one, a packet for its old buffer may reach the wrong phone.
+- A stay's id includes the start number, so put the whole id on its packets. Every call treats an id with another start number as that of a closed stay, except that a packet for it is always a straggler, and never counts as canceled.
 
 ## The simulated network
 `network.run` plays a script of sleeps, moves, cancellations and lost markers against real buffers, on links that can delay, lose, repeat and reorder. It reports each interruption's length, to the millisecond.
@@ -89,6 +93,7 @@ The proofs are about one tower, under any calls in any order. They cover the cal
 | Stragglers | A forwarded packet for an open stay is a straggler exactly when the holding is over, and holding never resumes. A straggler is counted, and isn't stored. | Packets for a stay that has closed, and the sum in `counts.lost()`. |
 | Shares | The chains of all of a phone's stays never hold more than `Limits.share` slots between them, and `slots_used_by` is their real number. A packet that the phone is already known to have is dropped, and displaces no held one. | That a packet is accepted when there's room for it, and that `wake` frees the ones that the phone turns out to have. |
 | Nothing vanishes | Each slot is in just one chain, which is the vacant one or an open stay's. `counts.received` is the number of calls of `receive`, and equals the slots in use plus the other counts of packets. | Which count a packet goes in, apart from `delivered` and a straggler's. |
+| Restarts | Every id that a buffer gives out has its start number. A call whose id has another one transmits nothing, and changes no stay beyond ending the waits that have run out. A packet with such an id is counted as a straggler. | What the other calls return for such an id. |
 | Splicing | A splice leaves the front chain's packets and then the back one's, in order and unchanged, and changes at most one slot. | That it takes constant time. |
 
 A tower forgets a phone with its last stay. So from one tower or visit to the next, the order depends on your passing the phone's last number to `wake`. The proof about what's transmitted is in proved.stet, and uses a callback that records each packet. The compiler also checks that `receive`, `receive_marker` and `advance` never allocate. In the calls that send, it checks only the step that takes a packet off its chain.

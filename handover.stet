@@ -559,15 +559,19 @@ internal fn Buffer.last_received(self, phone: u64) -> Int? {
 
 // Returns the index of a stay that's open.
 fn Buffer.find(self, id: StayId) -> u32? {
-  stay = try @stays.get(id.index)
-  if stay.generation == id.generation and stay.state is not :closed { id.index } else { none }
+  if @remembers(id) and @stays[id.index].state is not :closed { id.index } else { none }
 }
 
 // Why to drop a packet for a stay that isn't open.
 fn Buffer.reason_for_closed(self, id: StayId, route: Route) -> Drop {
-  stay = @stays.get(id.index) else return :straggler
-  is_spare = route is :forwarded and stay.generation == id.generation and stay.was_canceled
+  is_spare = route is :forwarded and @remembers(id) and @stays[id.index].was_canceled
   if is_spare { :canceled } else { :straggler }
+}
+
+// Whether the id is this buffer's, and its entry hasn't been reused. The stay may have closed.
+fn Buffer.remembers(self, id: StayId) -> Bool {
+  stay = @stays.get(id.index) else return false
+  id.start_number == @start_number and id.generation == stay.generation
 }
 
 fn Buffer.open(edit self, phone: u64, state: State, is_holding: Bool) -> StayId fails Refusal {

@@ -3,8 +3,11 @@ import ../handover { Address, Buffer, Limits }
 
 fn main() {
   limits = Limits { slots: 4096, share: 256, stays: 1000, marker_timeout: 100ms }
-  var north = Buffer.new(limits, start_number: 1), south = Buffer.new(limits, start_number: 2)
   now = Clock.monotonic()
+
+  // A buffer needs a different start number each time that its tower starts.
+  var north = Buffer.new(limits, start_number: u64(Random.below(Int.max_value())))
+  var south = Buffer.new(limits, start_number: u64(Random.below(Int.max_value())))
 
   // Packet 0 is still waiting in the north when the phone heads south.
   at_north = north.attach(phone: 7)

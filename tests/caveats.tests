@@ -2,8 +2,8 @@
 
 import ./helpers { ann, at, bob, carry, drain, move, new_tower, send }
 
-test "a new buffer takes a packet for the one it replaced as its own" {
-  var before_restart = new_tower(), tower = new_tower()
+test "a buffer that reuses a start number takes the old buffer's packets as its own" {
+  var before_restart = new_tower(start_number: 1), tower = new_tower(start_number: 1)
   stale = before_restart.attach(ann)
   _ = tower.attach(bob)
   expect send(edit tower, stale, [7]) == [:queued] and tower.slots_used_by(bob) == 1
