@@ -957,7 +957,7 @@ internal spec fn Buffer.has_state_of(self, other: Buffer) -> Bool {
 }
 
 // The same, except that the turns to forward may differ too.
-spec fn Buffer.has_stays_of(self, other: Buffer) -> Bool {
+internal spec fn Buffer.has_stays_of(self, other: Buffer) -> Bool {
   identical(@stays, other.stays)
     and identical(@pool, other.pool)
     and identical(@phones, other.phones)
@@ -965,6 +965,54 @@ spec fn Buffer.has_stays_of(self, other: Buffer) -> Bool {
     and identical(@to_deliver, other.to_deliver)
     and identical(@timers, other.timers)
     and @now == other.now
+}
+
+// Whether this is what the first stay in line has to send next: its earliest ready packet, or, with
+// no packet, its end marker, once the gateway's stream has ended and the stay has nothing left.
+internal spec fn Buffer.is_next_to_forward(
+  self,
+  to: Address,
+  sequence: Int?,
+  payload: [u8],
+) -> Bool {
+  index = @to_forward.members.first() else return false
+  stay = @stays.get(index) else return false
+  slot = @pool.slots_in(stay.ready).first()
+    else return sequence is none
+      and stay.state == :ending(to)
+      and not stay.is_holding
+      and stay.size() == 0
+
+  stay.state.destination() == to
+    and slot < @pool.slot_count()
+    and sequence == @pool.sequence(slot)
+    and payload == @pool.bytes_of(slot)
+}
+
+internal spec fn Buffer.has_turn_to_forward(self) -> Bool { @to_forward.members.size > 0 }
+
+// Whether the first stay in line has gone to the back, and nothing else has changed.
+internal spec fn Buffer.has_only_used_turn(self, before: Buffer) -> Bool {
+  line = before.to_forward.members
+  index = line.first() else return false
+  @has_stays_of(before) and @counts == before.counts and @to_forward.members == line[1..] + [index]
+}
+
+// Whether the first stay in line has given up its earliest ready packet, or has closed if it had
+// none. Every other packet is still waiting where it was.
+internal spec fn Buffer.has_forwarded_one(self, before: Buffer) -> Bool {
+  sender = before.to_forward.members.first() else return false
+  @pool.has_packets_of(before.pool)
+    and @stays.size == before.stays.size
+    and every index, stay in @stays {
+      earlier = before.stays[index]
+      ready_before = before.pool.slots_in(earlier.ready)
+      has_sent_packet = index == sender and ready_before.size > 0
+      has_sent_marker = index == sender and ready_before.size == 0
+      stay.state == (if has_sent_marker { State.closed } else { earlier.state })
+        and @pool.slots_in(stay.ready) == ready_before[Int(has_sent_packet)..]
+        and @pool.slots_in(stay.held) == before.pool.slots_in(earlier.held)
+    }
 }
 
 spec fn Stay.holds_at(self, now: MonotonicTime) -> Bool {

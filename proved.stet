@@ -2,7 +2,7 @@
 // claims about its own callback, so these functions call the real ones and record what comes out.
 // The file is only here for its proofs, and the package's users can't import it.
 
-import ./handover { Address, Buffer, Delivery, Refusal, Route, Sequence, StayId }
+import ./handover { Address, Buffer, Delivery, Forward, Refusal, Route, Sequence, StayId }
 
 pub data Heard { phone: u64, sequence: Sequence }
 
@@ -41,6 +41,47 @@ spec fn is_in_order(before: Buffer, heard: [Heard], tower: Buffer) -> Bool {
     }
 }
 
+// An end marker has no number.
+pub data Offer { to: Address, sequence: Int?, payload: List<u8> }
+
+fn Offer.new(to: Address, forward: Forward) -> Offer {
+  match forward {
+    :packet(sequence, payload) => Offer { to, sequence, payload }
+    :end_marker => Offer { to, sequence: none, payload: [] }
+  }
+}
+
+type LinkDown {}
+
+// Returns all that the tower offers to its link. If the link is down, the send fails.
+pub fn forward_next(edit tower: Buffer, now: MonotonicTime, is_link_up: Bool) -> List<Offer> {
+  spec before = (old tower).advanced_to(now)
+
+  claim result.size == Int(before.has_turn_to_forward())
+  claim every offer in result {
+    before.is_next_to_forward(offer.to, offer.sequence, offer.payload)
+  }
+
+  // Only a send that succeeds takes a packet from a stay, or closes one.
+  claim if result.is_empty() {
+    tower.has_stays_of(before)
+  } else if is_link_up {
+    tower.has_forwarded_one(before)
+  } else {
+    tower.has_only_used_turn(before)
+  }
+
+  var offers = List<Offer>()
+  _ = tower.forward_next(now, (to, forward) => {
+    offers.push(Offer(to, forward))
+    if not is_link_up { fail LinkDown {} }
+  }) catch LinkDown(_) {
+    false
+  }
+
+  offers
+}
+
 // There's a case for each method that changes a Buffer.
 pub type Call =
   | attach(u64)
@@ -57,7 +98,7 @@ pub type Call =
   | advance(MonotonicTime)
   | deliver_next(MonotonicTime)
   | deliver_to(StayId, MonotonicTime)
-  | forward_next(MonotonicTime)
+  | forward_next(MonotonicTime, Bool)  // Whether the send succeeds.
 
 // The stay that a call is addressed to, if any, and the time that it gives, if any.
 spec fn Call.address(self) -> (StayId, MonotonicTime?)? {
@@ -66,7 +107,7 @@ spec fn Call.address(self) -> (StayId, MonotonicTime?)? {
     :begin_move(id, _) | :cancel_move(id) | :cancel_arrival(id) => (id, none)
     :receive(id, _, _, _, now) | :receive_marker(id, _, now) => (id, now)
     :finish_move(id, now) | :deliver_to(id, now) => (id, now)
-    :attach(_) | :prepare_arrival(_) | :advance(_) | :deliver_next(_) | :forward_next(_) => none
+    :attach(_) | :prepare_arrival(_) | :advance(_) | :deliver_next(_) | :forward_next(_, _) => none
   }
 }
 
@@ -157,7 +198,7 @@ fn make(edit tower: Buffer, call: Call) -> Heard? fails Refusal {
     :advance(now) => tower.advance(now)
     :deliver_next(now) => return deliver_next(edit tower, now).first()
     :deliver_to(id, now) => return deliver_to(edit tower, id, now).first()
-    :forward_next(now) => _ = tower.forward_next(now, (_, _) => {})
+    :forward_next(now, is_link_up) => _ = forward_next(edit tower, now, is_link_up)
   }
 
   none

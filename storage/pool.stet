@@ -214,7 +214,7 @@ pub spec fn Pool.has_packets_of(self, before: Pool) -> Bool {
     }
 }
 
-spec fn Pool.bytes_of(self, slot: Int) -> [u8] {
+pub spec fn Pool.bytes_of(self, slot: Int) -> [u8] {
   start = slot * @slot_size
   end = start + (@slots.get(slot)?.size else 0)
   if 0 <= start and end <= @bytes.size { @bytes[start..end] } else { [] }

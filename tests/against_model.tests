@@ -1,7 +1,7 @@
 import handover { Address, Buffer, Limits, Refusal, Route, StayId }
 import random
-import ./helpers { at }
-import ./model { Command, Model, Sent }
+import ./helpers { LinkDown, at }
+import ./model { Command, Model, Offer, Sent }
 
 // A real tower and a plain one, which are given the same calls and have to answer alike.
 type Pair { tower: Buffer, model: Model, stays: List<StayId> = [], now: Int = 0 }
@@ -67,18 +67,22 @@ fn Pair.deliver(edit self, only: Int?) {
   expect sent == if only is some(n) { @model.deliver_to(n) } else { @model.deliver_next() }
 }
 
-fn Pair.forward(edit self) {
+fn Pair.forward(edit self, is_link_up: Bool) {
+  var offer: Offer? = none
   has_sent = @tower.forward_next(at(@now), (to, forward) => {
-    expect to.stay == @stays[to.tower] and @model.can_forward(to.tower)
-    match forward {
-      :packet(sequence, payload) => expect @model.forward(to.tower) == (Int(sequence), copy payload)
-      :end_marker => expect @model.forward(to.tower) is none
+    expect to.stay == @stays[to.tower]
+    offer = match forward {
+      :packet(sequence, payload) => Offer { visit: to.tower, packet: (sequence, copy payload) }
+      :end_marker => Offer { visit: to.tower, packet: none }
     }
-  })
 
-  if not has_sent {
-    for n in 0..@stays.size { expect not @model.can_forward(n) }
+    if not is_link_up { fail LinkDown {} }
+  }) catch LinkDown(_) {
+    false
   }
+
+  expect has_sent == (is_link_up and offer is not none)
+  expect offer == @model.forward_next(is_link_up)
 }
 
 // The numbers drift upward, with new traffic mostly ahead of what's forwarded, but they often
@@ -106,7 +110,7 @@ fn Pair.take_step(edit self, edit rng: random.Rng, step: Int) {
     }
     9..=10 => @deliver(none)
     11 => @deliver(n)
-    12..=14 => @forward()
+    12..=14 => @forward(is_link_up: rng.chance(0.7))
     else => {
       commands: List<Command> = [
         :wake(none),

@@ -1,6 +1,6 @@
 // What README.md warns callers of.
 
-import ./helpers { ann, at, bob, carry, drain, move, new_tower, send }
+import ./helpers { LinkDown, ann, at, bob, carry, drain, move, new_tower, send }
 
 test "a buffer that reuses a start number takes the old buffer's packets as its own" {
   var before_restart = new_tower(start_number: 1), tower = new_tower(start_number: 1)
@@ -15,8 +15,6 @@ test "an overtaken packet is counted as out of order, and not as lost" {
   send(edit tower, stay, [1, 0])
   expect drain(edit tower) == [1] and tower.counts.out_of_order == 1 and tower.counts.lost() == 0
 }
-
-type LinkDown {}
 
 test "a packet counts as sent even if the callback fails, and the rest still follow" {
   var a = new_tower(), b = new_tower()

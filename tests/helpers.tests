@@ -3,6 +3,8 @@ import handover { Address, Buffer, Limits, Route, StayId, Verdict }
 pub const ann: u64 = 1001
 pub const bob: u64 = 1002
 
+pub data LinkDown {}
+
 pub fn at(ms: Int) -> MonotonicTime { MonotonicTime.distant_past() + ms * 1ms }
 
 pub fn new_tower(slots: u32 = 16, share: u32 = 8, start_number: u64 = 1) -> Buffer {

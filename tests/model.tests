@@ -26,6 +26,7 @@ pub type Model {
   phones_last: Map<u64, Int>,
   waits: List<(Int, Int)>,  // A visit, and the millisecond at which its wait began.
   radio_turns: List<Int>,
+  link_turns: List<Int>,
   now: Int,
 }
 
@@ -37,6 +38,7 @@ pub fn Model.new(limits: Limits) -> Model {
     phones_last: Map(),
     waits: [],
     radio_turns: [],
+    link_turns: [],
     now: 0,
   }
 }
@@ -210,23 +212,27 @@ pub fn Model.deliver_next(edit self) -> Sent? {
   none
 }
 
-pub fn Model.can_forward(self, n: Int) -> Bool {
+fn Model.can_forward(self, n: Int) -> Bool {
   visit = @visits[n]
   is_done = visit.gateway_has_ended and not visit.awaits_old_tower
   visit.is_open and visit.is_moving and (visit.count(:ready) > 0 or is_done)
 }
 
-// Returns none for the end marker.
-pub fn Model.forward(edit self, n: Int) -> (Int, List<u8>)? {
-  first = @visits[n].first(:ready) else {
-    @close(n)
-    return none
+// The end marker has no packet.
+pub data Offer { visit: Int, packet: (Int, List<u8>)? }
+
+pub fn Model.forward_next(edit self, is_link_up: Bool) -> Offer? {
+  if @link_turns.is_empty() { return none }
+  n = @link_turns.remove(0)
+  first = @visits[n].first(:ready)
+  packet = first.map(i => (@visits[n].packets[i].sequence, copy @visits[n].packets[i].payload))
+  if is_link_up {
+    if first is some(i) { @visits[n].packets[i].standing = :sent_on } else { @close(n) }
+    if @visits[n].has_switched { @switch(n) }
   }
 
-  @visits[n].packets[first].standing = :sent_on
-  packet = copy @visits[n].packets[first]
-  if @visits[n].has_switched { @switch(n) }
-  (packet.sequence, packet.payload)
+  @update_turns()
+  Offer { visit: n, packet }
 }
 
 fn Model.objection(self, visit: Visit, route: Route, sequence: Int, payload: [u8]) -> Drop? {
@@ -307,6 +313,12 @@ fn Model.update_turns(edit self) {
       @radio_turns.push_unique(n)
     } else {
       @radio_turns.retain(other => other != n)
+    }
+
+    if @can_forward(n) {
+      @link_turns.push_unique(n)
+    } else {
+      @link_turns.retain(other => other != n)
     }
   }
 }
