@@ -1,7 +1,7 @@
 # Notes
 
 ## Open questions
-- **Should a packet be offered again if the caller fails to send it?** It isn't, and it counts as delivered or handed over. A second try on the radio could break rule 1, but one between towers would be safe.
+- **Does rule 9 cover a held packet that's displaced for lack of room?** It's taken not to. If a phone moves on while its stay is still holding, failed sends can leave its share full, and a forwarded packet then takes the oldest held one's slot, as it always has. That one is never sent on, and is counted as lost. Keeping it would lose the forwarded packet instead.
 
 ## Rules that must always hold
 1. A phone never gets a packet twice or out of order.
@@ -12,6 +12,7 @@
 6. No packet vanishes uncounted, and no slot of the pool leaks.
 7. Splicing a backlog takes the same time however long it is.
 8. Nothing that's addressed to a buffer with another start number reaches a phone or changes a stay.
+9. However often sends between towers fail, the ones that succeed carry a stay's packets in order, with none left out, and then its end marker, unless the caller cancels the move or detaches the stay first.
 
 ## Other rules
 - When there's no room, the packet that's arriving is dropped. The exception is a forwarded packet, which takes the slot of its stay's oldest held one, so that new traffic can't shut out the backlog.

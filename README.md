@@ -48,7 +48,10 @@ fn main() {
 | The phone moves on before the marker has come | | `begin_move`, as for any move |
 
 - `attach` and `detach` open and close a stay with no move. `sleep` and `wake` pause and resume delivery.
-- Pass in what arrives with `receive` and `receive_marker`. Take out what's ready with `forward_next` and `deliver_next`, or `deliver_to` for one phone. When there's nothing to send, ask again at `next_deadline()`. A packet counts as sent even if your callback fails.
+- Pass in what arrives with `receive` and `receive_marker`. Take out what's ready with `forward_next` and `deliver_next`, or `deliver_to` for one phone. When there's nothing to send, ask again at `next_deadline()`.
+- If your callback for `forward_next` fails, you get the failure, and nothing counts as sent. The packet keeps its slot, and it or the end marker is offered again once the other stays have had their turns. If it did get through, the new tower won't deliver it twice.
+- You choose when to try again, since `next_deadline()` doesn't cover that. There's no limit on tries, so pause between them, and give up on a dead link with `detach`. No deadline moves, so a packet that gets through after the new tower's timeout is a straggler.
+- If your callback for the radio fails, the packet still counts as delivered, and is never offered again.
 - `backlog` says what a stay has waiting, and `counts` what became of every packet. `counts.lost()` is this tower's view, so it also counts a straggler that was only a repeat, or a packet that had no room here during a move that was then canceled. It leaves out a packet that was overtaken on its link, which is in `counts.out_of_order` with the repeats, so watch that count too.
 - The gateway has to number each phone's packets in rising order, without wrapping. Widen a 16- or 32-bit number before you pass it in.
 - **It's up to you to give each new `Buffer` a different start number.** It can be any `u64`, such as a count of restarts or a random draw. If a tower restarts with the same one, a packet for its old buffer may reach the wrong phone.
@@ -93,13 +96,14 @@ The proofs are about one tower, under any calls in any order. They cover the cal
 | Stragglers | A forwarded packet for an open stay is a straggler exactly when the holding is over, and holding never resumes. A straggler is counted, and isn't stored. | Packets for a stay that has closed, and the sum in `counts.lost()`. |
 | Shares | The chains of all of a phone's stays never hold more than `Limits.share` slots between them, and `slots_used_by` is their real number. A packet that the phone is already known to have is dropped, and displaces no held one. | That a packet is accepted when there's room for it, and that `wake` frees the ones that the phone turns out to have. |
 | Nothing vanishes | Each slot is in just one chain, which is the vacant one or an open stay's. `counts.received` is the number of calls of `receive`, and equals the slots in use plus the other counts of packets. | Which count a packet goes in, apart from `delivered` and a straggler's. |
+| Sends between towers | `forward_next` offers the earliest ready packet of the stay whose turn it is, as it's stored, or that stay's end marker once it's empty and both of its streams have ended. A send that succeeds takes just that packet, or closes that stay. One that fails puts the stay at the back of the line, and changes nothing else. | That every stay with something to send is in the line, that the failure reaches you, and that a whole series of sends carries each packet in order and then the marker. |
 | Restarts | Every id that a buffer gives out has its start number. A call whose id has another one transmits nothing, and changes no stay beyond ending the waits that have run out. A packet with such an id is counted as a straggler. | What the other calls return for such an id. |
 | Splicing | A splice leaves the front chain's packets and then the back one's, in order and unchanged, and changes at most one slot. | That it takes constant time. |
 
-A tower forgets a phone with its last stay. So from one tower or visit to the next, the order depends on your passing the phone's last number to `wake`. The proof about what's transmitted is in proved.stet, and uses a callback that records each packet. The compiler also checks that `receive`, `receive_marker` and `advance` never allocate. In the calls that send, it checks only the step that takes a packet off its chain.
+A tower forgets a phone with its last stay. So from one tower or visit to the next, the order depends on your passing the phone's last number to `wake`. The proofs about what's transmitted or forwarded are in proved.stet, and use callbacks that record each packet. A failure of the radio's callback is only tested. The compiler also checks that `receive`, `receive_marker` and `advance` never allocate. In the calls that send, it checks only the steps that choose a packet and take it off its chain.
 
-What `forward_next` sends, that a move loses nothing given sound links, room and time, and all of the simulated network are only tested:
-- The chains are compared with lists, and a tower with a plain model under random calls.
+That a move loses nothing given sound links, room and time, and all of the simulated network are only tested:
+- The chains are compared with lists, and a tower with a plain model under random calls, which include failed sends and other buffers' ids.
 - The whole network runs random moves by several phones at once. Other tests plant repeated, late and mixed-up packets, to show that its phones notice them.
 - The reported interruptions are compared between random scripts and the same ones delayed or slowed down.
 - test/splice_times.stet times an end marker, a timeout, a canceled move, a finished move and a detach, with a million packets in each of the stay's chains. test/long_splices.stet cancels a million moves in a row.

@@ -510,8 +510,10 @@ pub fn Buffer.deliver_to<E>(
 }
 
 // Passes send the next thing for another tower, or returns false if there's none. Stays take turns.
-// A stay's end marker comes after all of its packets, and closes it. What's passed to send counts
-// as sent even if send fails, so to try a packet again, keep a copy.
+// A stay's end marker comes after all of its packets, and closes it once it's sent.
+//
+// If send fails, so does this call, and nothing counts as sent. The stay offers the same again on
+// its next turn, with no limit on tries. To give up, call detach.
 pub fn Buffer.forward_next<E>(
   edit self,
   now: MonotonicTime,
@@ -522,14 +524,12 @@ pub fn Buffer.forward_next<E>(
   @advance(now)
   index = @to_forward.pop() else return false
   to = @stays[index].state.destination() else panic("only a stay that's moving waits to forward")
-  if @stays[index].ready.is_empty() {
-    @close(index)
-    send(to, :end_marker)
-  } else {
-    slot = @take_for_forwarding(index)
-    send(to, :packet(@pool.sequence(slot), @pool.payload(slot)))
+  send(to, @next_forward(index)) catch failure {
+    @to_forward.add(index)
+    fail failure
   }
 
+  if @stays[index].ready.is_empty() { @close(index) } else { @mark_forwarded(index) }
   true
 }
 
@@ -880,24 +880,36 @@ fn Buffer.take_for_radio(edit self, index: u32) -> u32? {
   none
 }
 
-// Takes the packet at the front of the stay, and returns its slot.
-fn Buffer.take_for_forwarding(edit self, index: u32) -> u32 {
+// What a stay sends on its turn to forward.
+fn Buffer.next_forward(self, index: u32) -> Forward {
+  claim never allocates
+
+  slot = @stays[index].ready.first_slot() else return :end_marker
+  :packet(@pool.sequence(slot), @pool.payload(slot))
+}
+
+// Takes the packet at the front of the stay, now that it has been sent.
+fn Buffer.mark_forwarded(edit self, index: u32) {
   proved require @is_open(index), not @to_forward.has(index)
-  claim @has_holds_of(old self)
+  claim @has_holds_of(old self) and @pool.has_packets_of(old @pool)
+  claim every other, stay in @stays {
+    @pool.slots_in(stay.ready)
+      == (old @pool).slots_in((old @stays)[other].ready)[Int(other == index)..]
+  }
+
   claim never allocates
 
   edit stay = @stays[index]
-  slot = if stay.state is :leaving(_) {
-    @pool.move_first(edit stay.ready, edit stay.forwarded)
+  if stay.state is :leaving(_) {
+    _ = @pool.move_first(edit stay.ready, edit stay.forwarded)
   } else {
     // The move can't be canceled now, so the packet isn't kept.
     @phones.refund(stay.account, 1)
     @counts.handed_over += 1
-    @pool.free_first(edit stay.ready)
+    _ = @pool.free_first(edit stay.ready)
   }
 
   @schedule(index)
-  slot
 }
 
 fn Buffer.delivery(self, index: u32, slot: u32) -> Delivery {

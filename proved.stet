@@ -75,9 +75,7 @@ pub fn forward_next(edit tower: Buffer, now: MonotonicTime, is_link_up: Bool) ->
   _ = tower.forward_next(now, (to, forward) => {
     offers.push(Offer(to, forward))
     if not is_link_up { fail LinkDown {} }
-  }) catch LinkDown(_) {
-    false
-  }
+  }) catch LinkDown(_) {}
 
   offers
 }

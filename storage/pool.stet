@@ -48,6 +48,10 @@ pub fn Chain.new(number: Size) -> Chain { Chain { number: proof_only(number) } }
 
 pub fn Chain.is_empty(self) -> Bool { @size == 0 }
 
+pub fn Chain.first_slot(self) -> u32? {
+  if @is_empty() { none } else { @first }
+}
+
 pub fn Pool.new(slot_count: u32, slot_size: u32, chain_count: Size) -> Pool {
   require slot_count > 0
   claim result.slot_count() == slot_count and result.vacant_slots() == slot_count

@@ -16,16 +16,17 @@ test "an overtaken packet is counted as out of order, and not as lost" {
   expect drain(edit tower) == [1] and tower.counts.out_of_order == 1 and tower.counts.lost() == 0
 }
 
-test "a packet counts as sent even if the callback fails, and the rest still follow" {
-  var a = new_tower(), b = new_tower()
-  at_a = a.attach(ann)
-  send(edit a, at_a, [0, 1, 2])
-  expect a.deliver_next(at(0), _ => { fail LinkDown {} }) fails LinkDown {}
-  _ = move(edit a, at_a, edit b)
-  a.receive_marker(at_a, :direct, at(0))
-  expect a.forward_next(at(0), (_, _) => { fail LinkDown {} }) fails LinkDown {}
-  expect carry(edit a, edit b) == "2 end"
-  expect a.counts.delivered == 1 and a.counts.handed_over == 2 and a.counts.lost() == 0
+test "a packet counts as delivered even if the radio fails, and the rest still follow" {
+  var tower = new_tower()
+  stay = tower.attach(ann)
+  send(edit tower, stay, [0, 1])
+  if each(false, true) {
+    expect tower.deliver_to(stay, at(0), _ => { fail LinkDown {} }) fails LinkDown {}
+  } else {
+    expect tower.deliver_next(at(0), _ => { fail LinkDown {} }) fails LinkDown {}
+  }
+
+  expect drain(edit tower) == [1] and tower.counts.delivered == 2 and tower.counts.lost() == 0
 }
 
 test "until new traffic comes, only the old tower knows that it's too late to cancel" {
