@@ -107,6 +107,6 @@ That a move loses nothing given sound links, room and time, and all of the simul
 - The whole network runs random moves by several phones at once. Other tests plant repeated, late and mixed-up packets, to show that its phones notice them.
 - The reported interruptions are compared between random scripts and the same ones delayed or slowed down.
 - test/splice_times.stet times an end marker, a timeout, a canceled move, a finished move and a detach, with a million packets in each of the stay's chains. test/long_splices.stet cancels a million moves in a row.
-- test/full_pool.stet moves 100,000 phones and two million packets.
+- test/full_pool.stet moves 100,000 phones and two million packets, on a link where every third send fails.
 
 NOTES.md has the choices that were made where the spec is silent.

@@ -1,10 +1,12 @@
 // Fills a pool of two million slots from 100,000 sleeping phones, and moves them all at once. Every
-// other phone's end marker is lost.
+// third send between the towers fails, and every other phone's end marker is lost.
 import ../handover { Address, Buffer, Limits }
 
 const phones = 100_000
 const backlog = 10
 const share = 2 * backlog
+
+type LinkBusy {}
 
 fn main() {
   limits = Limits {
@@ -31,11 +33,7 @@ fn main() {
     south.wake(at_south, none)
   }
 
-  while north.forward_next(now, (to, forward) => match forward {
-    :packet(sequence, payload) => south.receive(to.stay, :forwarded, sequence, payload, now)
-    :end_marker => if to.tower == 0 { south.receive_marker(to.stay, :forwarded, now) }
-  }) {}
-
+  forward_all(edit north, edit south, now)
   check(north.slots_used() == 0 and south.slots_used() == limits.slots, "every packet has moved")
 
   var next_due = List.filled(phones, 0)
@@ -43,6 +41,24 @@ fn main() {
   check(south.slots_used() == phones / 2 * backlog, "new traffic waits where the marker was lost")
   deliver_all(edit south, edit next_due, now + 100ms)
   check(next_due.all(next => next == share), "every phone got every packet")
+}
+
+fn forward_all(edit north: Buffer, edit south: Buffer, now: MonotonicTime) {
+  var sends = 0
+  loop {
+    sends += 1
+    has_sent = north.forward_next(now, (to, forward) => {
+      if sends % 3 == 0 { fail LinkBusy {} }
+      match forward {
+        :packet(sequence, payload) => south.receive(to.stay, :forwarded, sequence, payload, now)
+        :end_marker => if to.tower == 0 { south.receive_marker(to.stay, :forwarded, now) }
+      }
+    }) catch LinkBusy(_) {
+      continue
+    }
+
+    if not has_sent { return }
+  }
 }
 
 fn deliver_all(edit tower: Buffer, edit next_due: [Int], now: MonotonicTime) {
