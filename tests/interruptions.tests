@@ -20,12 +20,27 @@ fn random_scenario(seed: u64, actions: [Action]) -> Scenario {
   }
 }
 
+fn check_unended_interruptions(seed: u64) {
+  report = network.run(random_scenario(seed, [:sleep, :wake, :move_to(1), :cancel_move]))
+  unended = report.interruptions.count(gap => not gap.has_ended)
+  expect unended == Int(report.still_buffered > 0)
+  expect report.interruptions.all(gap => gap.length >= 0s)
+
+  // Unless the phone's share ran out, any packet that it lacks is still waiting.
+  if report.towers.all(counts => counts.over_share == 0) {
+    expect unended == Int(report.received < report.sent)
+  }
+}
+
 test "a phone that's left waiting has an interruption that never ended, and no other does" (
   seed: u64,
 ) {
-  report = network.run(random_scenario(seed, [:sleep, :wake, :move_to(1), :cancel_move]))
-  expect report.interruptions.count(gap => not gap.has_ended) == Int(report.received < report.sent)
-  expect report.interruptions.all(gap => gap.length >= 0s)
+  check_unended_interruptions(seed)
+}
+
+// This phone keeps moving to the same tower, until the copies in its stays there fill its share.
+test "a phone that only lost packets to its share isn't left waiting" {
+  check_unended_interruptions(15235159102679782781)
 }
 
 test "naps cost the same, however far away the gateway is" (seed: u64) {
