@@ -407,7 +407,7 @@ pub fn Buffer.receive(
   claim if route is :forwarded and is_open { (result == :dropped(:straggler)) == not is_holding }
   claim @counts.stragglers == old @counts.stragglers + Int(result == :dropped(:straggler))
 
-  // So is any packet that was meant for a buffer with another start number.
+  // A packet that was meant for a buffer with another start number is always a straggler.
   claim if id.start_number != @start_number { result == :dropped(:straggler) }
 
   // A packet that the phone is known to have takes no slot, and displaces nothing.
@@ -969,7 +969,7 @@ internal spec fn Buffer.has_state_of(self, other: Buffer) -> Bool {
 }
 
 // The same, except that the turns to forward may differ too.
-internal spec fn Buffer.has_stays_of(self, other: Buffer) -> Bool {
+spec fn Buffer.has_stays_of(self, other: Buffer) -> Bool {
   identical(@stays, other.stays)
     and identical(@pool, other.pool)
     and identical(@phones, other.phones)
@@ -979,8 +979,8 @@ internal spec fn Buffer.has_stays_of(self, other: Buffer) -> Bool {
     and @now == other.now
 }
 
-// Whether this is what the first stay in line has to send next: its earliest ready packet, or, with
-// no packet, its end marker, once the gateway's stream has ended and the stay has nothing left.
+// Whether this is what the first stay in line has to send next: its earliest ready packet, or its
+// end marker once both streams have ended and it has nothing left. The marker has no number.
 internal spec fn Buffer.is_next_to_forward(
   self,
   to: Address,
@@ -989,12 +989,11 @@ internal spec fn Buffer.is_next_to_forward(
 ) -> Bool {
   index = @to_forward.members.first() else return false
   stay = @stays.get(index) else return false
-  slot = @pool.slots_in(stay.ready).first()
-    else return sequence is none
-      and stay.state == :ending(to)
-      and not stay.is_holding
-      and stay.size() == 0
+  if sequence is none {
+    return stay.state == :ending(to) and not stay.is_holding and stay.size() == 0
+  }
 
+  slot = @pool.slots_in(stay.ready).first() else return false
   stay.state.destination() == to
     and slot < @pool.slot_count()
     and sequence == @pool.sequence(slot)

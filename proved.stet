@@ -64,7 +64,7 @@ pub fn forward_next(edit tower: Buffer, now: MonotonicTime, is_link_up: Bool) ->
 
   // Only a send that succeeds takes a packet from a stay, or closes one.
   claim if result.is_empty() {
-    tower.has_stays_of(before)
+    tower.has_state_of(before)
   } else if is_link_up {
     tower.has_forwarded_one(before)
   } else {
