@@ -1,7 +1,7 @@
 # Notes
 
 ## Open questions
-- **Does rule 9 cover a held packet that's displaced for lack of room?** It's taken not to. If a phone moves on while its stay is still holding, failed sends can leave its share full, and a forwarded packet then takes the oldest held one's slot, as it always has. That one is never sent on, and is counted as lost. Keeping it would lose the forwarded packet instead.
+None.
 
 ## Rules that must always hold
 1. A phone never gets a packet twice or out of order.
@@ -12,11 +12,19 @@
 6. No packet vanishes uncounted, and no slot of the pool leaks.
 7. Splicing a backlog takes the same time however long it is.
 8. Nothing that's addressed to a buffer with another start number reaches a phone or changes a stay.
-9. However often sends between towers fail, the ones that succeed carry a stay's packets in order, with none left out, and then its end marker, unless the caller cancels the move or detaches the stay first.
+9. However often sends between towers fail, the ones that succeed carry a stay's packets in order, with none left out, and then its end marker, unless the caller cancels the move or detaches the stay first. A held packet that loses its slot to a forwarded one is counted as lost, and doesn't break this rule.
+10. With `push_out` on, a stay that isn't idle never loses a packet to a full pool while any idle stay has one. A stay is *idle* while its phone is asleep there, it isn't waiting for the old tower's end marker, and it isn't moving to another tower.
+11. Only an idle stay ever has a packet pushed out, and just one goes for each packet that's taken in its place.
+12. Making room doesn't go through all of the stays or along a backlog, and doesn't allocate.
 
 ## Other rules
-- When there's no room, the packet that's arriving is dropped. The exception is a forwarded packet, which takes the slot of its stay's oldest held one, so that new traffic can't shut out the backlog.
-- A share is a limit and not a reservation, and is the same for every phone. If the shares add up to more than the pool, unreachable phones can fill it between them, and then a phone that's awake gets nothing.
+- When there's no room and nothing is pushed out, the packet that's arriving is dropped. The exception is a forwarded packet, which takes the slot of its stay's oldest held one, so that new traffic can't shut out the backlog.
+- A share is a limit and not a reservation, and is the same for every phone. If the shares add up to more than the pool, unreachable phones can fill it between them, and then a phone that's awake gets nothing, unless `push_out` is on.
+- With `push_out` on, a packet that would otherwise be accepted but finds no room pushes out an idle stay's oldest, which is counted as `pushed_out` and as lost:
+  - If its phone's share is full, only its own stay can give way.
+  - If only the pool is full, the idle stay with the most packets does, and among equals the one with the lowest phone number.
+  - But if its own stay is idle, the fullest has to have at least two packets more. Otherwise its own stay gives way, or it's dropped if that's empty.
+- A packet that's pushed out counts as `pushed_out` even if its phone has had a copy through another stay.
 - A packet that was overtaken on its link is dropped, and isn't sorted back into place.
 - The gateway may start a phone's numbers over once its last stay at the tower has closed. If it does so sooner, the packets are dropped until they pass the old number.
 - A packet that the phone is known to have is dropped as it comes in, and `wake` frees any that were ready in its stay. They count as `already_received`, and not as lost.
