@@ -80,6 +80,7 @@ pub data Report {
   interruptions: List<Interruption> = [],  // In the order they began.
   sent: Int = 0,                           // By the gateway.
   received: Int = 0,                       // By the phones.
+  received_by_phone: List<Int> = [],       // The same, for each phone's number.
 
   // Packets that reached a phone twice, out of order or with another's payload, as the phones saw
   // it.
@@ -127,6 +128,7 @@ type Phone {
   gateway_sends_to: Address,
   is_asleep: Bool = false,
   markers_to_lose: List<Route> = [],
+  received: Int = 0,
   last_received: Int? = none,
   silent_since: Duration,
   outage: Cause? = none,   // Why it has been off the air since its last packet.
@@ -364,7 +366,7 @@ fn Phone.hear(edit self, packet: Delivery, now: Duration, scenario: Scenario, ed
   number = u32(packet.phone)
   is_stale = @last_received is some(last) and packet.sequence <= last
   if is_stale or packet.payload != payload_for(number, packet.sequence) { report.faults += 1 }
-  report.received += 1
+  @received += 1
 
   was_held = @held.swap_remove(packet.sequence)
   cause = @outage.take() else if was_held { Cause.marker_wait } else { Cause.traffic }
@@ -402,6 +404,8 @@ fn Network.finish(take self) -> Report {
   }
 
   report.interruptions.sort_by(interruption => interruption.began)
+  report.received_by_phone = @phones.map(phone => phone.received)
+  report.received = report.received_by_phone.sum()
   report.still_buffered = @towers.sum(tower => Int(tower.slots_used()))
   report.towers = @towers.map(tower => tower.counts)
   report

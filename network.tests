@@ -70,6 +70,17 @@ test "a phone that dozes off again, partway through its backlog, is interrupted 
   expect not report.interruptions[1].has_ended
 }
 
+test "the report gives what each phone received, at whichever towers" {
+  events: List<Event> = [
+    Event { at: 100ms, action: :sleep, phone: 0 },
+    Event { at: 100ms, action: :move_to(0), phone: 1 },
+    Event { at: 0s, action: :sleep, phone: 2 },
+  ]
+
+  report = run(Scenario { events, phones: 3 })
+  expect report.received_by_phone == [48, 500, 0] and report.received == 548
+}
+
 test "a tower with no stay to spare stops the run" {
   limits = Limits { slots: 8, share: 8, stays: 1, marker_timeout: 1s }
   events: List<Event> = [Event { at: 0s, action: :move_to(1) }]
