@@ -26,6 +26,9 @@ pub data Counts {
   // It was waiting when its stay was closed.
   discarded: Int = 0,
 
+  // It was waiting in an idle stay, and gave its slot to a packet that had no room.
+  pushed_out: Int = 0,
+
   // One for each other kind of Drop.
   stragglers: Int = 0,
   over_share: Int = 0,
@@ -41,7 +44,7 @@ pub data Counts {
 // The packets that this tower gave up on. It leaves out those that were out of order, since a tower
 // can't tell which of them were only repeats.
 pub fn Counts.lost(self) -> Int {
-  @stragglers + @over_share + @pool_full + @too_large + @discarded
+  @stragglers + @over_share + @pool_full + @too_large + @discarded + @pushed_out
 }
 
 // The packets that have left the pool, or never got in.
@@ -50,6 +53,7 @@ pub spec fn Counts.settled(self) -> Int {
     + @handed_over
     + @already_received
     + @discarded
+    + @pushed_out
     + @stragglers
     + @over_share
     + @pool_full

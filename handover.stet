@@ -13,6 +13,7 @@ import ./counts { add_drop }
 import ./phones { Account, Phones, no_packet }
 import ./storage/pool { Chain, Pool }
 import ./storage/queue { Queue }
+import ./storage/ranking { Entry, Ranking }
 
 pub type Counts = counts.Counts
 pub type Drop = counts.Drop
@@ -29,6 +30,10 @@ pub data Limits {
 
   // The longest that a stay waits for an end marker.
   marker_timeout: Duration,
+
+  // Whether a packet that finds no room may take the slot of an idle stay's oldest. A stay is idle
+  // while its phone is asleep there, and it's neither waiting for an end marker nor moving.
+  push_out: Bool = false,
 } where 1 <= share <= slots and marker_timeout >= 0s
 
 // Names a stay in the buffer that opened it. Once that stay closes, its id doesn't name a later
@@ -101,6 +106,7 @@ type Stay {
   last_forwarded: Int = no_packet,
   last_queued: Int = no_packet,  // The highest number from either route.
   was_canceled: Bool = false,    // It was closed by cancel_arrival.
+  pushed_out: Int = 0,
 }
 
 fn Stay.new(index: Size) -> Stay {
@@ -109,6 +115,13 @@ fn Stay.new(index: Size) -> Stay {
     ready: Chain.new(3 * index + 2),
     held: Chain.new(3 * index + 3),
   }
+}
+
+fn Stay.is_idle(self) -> Bool { @state is :asleep and not @is_holding }
+
+// How many of its packets could be pushed out. All of an idle stay's are ready.
+fn Stay.idle_packets(self) -> u32 {
+  if @is_idle() { @ready.size } else { 0 }
 }
 
 pub type Buffer {
@@ -129,6 +142,9 @@ pub type Buffer {
   // The stays that have a deadline. Every wait is equally long, so the oldest runs out first.
   timers: Queue,
   now: MonotonicTime,
+
+  // Ranks the stays by their idle packets. With push_out off, it has no stays.
+  ranking: Ranking,
 }
   claim @stays.size == @limits.stays and @pool.slot_count() == @limits.slots
 
@@ -255,6 +271,7 @@ pub fn Buffer.new(limits: Limits, start_number: u64) -> Buffer {
     to_forward: Queue.new(limits.stays),
     timers: Queue.new(limits.stays),
     now: MonotonicTime.distant_past(),
+    ranking: Ranking.new(if limits.push_out { limits.stays } else { 0 }),
   }
 }
 
@@ -293,7 +310,8 @@ pub fn Buffer.detach(edit self, id: StayId) fails Refusal {
   @abandon(index)
 }
 
-// Keeps the phone's packets until it wakes. Use this too when a phone is out of reach.
+// Keeps the phone's packets until it wakes, unless they're pushed out. Use this too when a phone is
+// out of reach.
 pub fn Buffer.sleep(edit self, id: StayId) fails Refusal {
   index = @find(id) else fail :unknown_stay
   if @stays[index].state.destination() is not none { fail :moving }
@@ -312,8 +330,8 @@ pub fn Buffer.wake(edit self, id: StayId, last_received: Sequence?) fails Refusa
   index = @find(id) else fail :unknown_stay
   if @stays[index].state.destination() is not none { fail :moving }
   if last_received is some(last) { _ = @phones.try_advance(@stays[index].account, last) }
-  @free_already_received(index)
   @set_state(index, :awake)
+  @free_already_received(index)
 }
 
 // Stops delivering to a phone, and starts forwarding its packets to the stay that its next tower
@@ -383,7 +401,8 @@ pub fn Buffer.cancel_arrival(edit self, id: StayId) fails Refusal {
   @abandon(index)
 }
 
-// Takes in a packet, and copies its payload into the pool. A packet that's dropped is counted.
+// Takes in a packet, and copies its payload into the pool. A packet that's dropped is counted, and
+// so is one that's pushed out to make room.
 pub fn Buffer.receive(
   edit self,
   id: StayId,
@@ -539,6 +558,9 @@ pub fn Buffer.backlog(self, id: StayId) -> Backlog? {
   Backlog { ready: stay.ready.size, held: stay.held.size, forwarded: stay.forwarded.size }
 }
 
+// How many packets the stay has had pushed out since it opened. Returns none if it isn't open.
+pub fn Buffer.pushed_out(self, id: StayId) -> Int? { @stays[try @find(id)].pushed_out }
+
 pub fn Buffer.slots_used(self) -> u32 { @limits.slots - @pool.vacant_slots() }
 
 // Counts all of the phone's stays here.
@@ -610,6 +632,7 @@ fn Buffer.abandon(edit self, index: u32) {
   prove identical(@stays, (old @stays).with_item_at(index, stay))
   @phones.refund(stay.account, freed)
   if stay.was_canceled { @counts.canceled += freed } else { @counts.discarded += freed }
+  if @limits.push_out { rank(edit @ranking, index, stay, @phones) }
   @close(index)
 }
 
@@ -640,7 +663,14 @@ fn Buffer.set_state(edit self, index: u32, state: State) {
   @stays[index].state = state
   if state is not :awake { @to_deliver.remove(index) }
   if state.destination() is none { @to_forward.remove(index) }
+  if @limits.push_out { rank(edit @ranking, index, @stays[index], @phones) }
   @schedule(index)
+}
+
+// Brings the ranking up to date, after a change to the stay's idle packets.
+fn rank(edit ranking: Ranking, index: u32, stay: Stay, phones: Phones) {
+  phone = phones.account(stay.account).phone
+  ranking.update(Entry { phone, stay: index, packets: stay.idle_packets() })
 }
 
 // Gives the stay a turn to send, if it has anything to send.
@@ -679,6 +709,7 @@ fn Buffer.stop_holding(edit self, index: u32) {
   edit stay = @stays[index]
   @pool.splice(edit stay.ready, edit stay.held)
   stay.is_holding = false
+  if @limits.push_out { rank(edit @ranking, index, stay, @phones) }
   @stop_timer(index)
   if @stays[index].state is :left(_) { @start_timer(index) }
   @schedule(index)
@@ -711,6 +742,7 @@ fn Buffer.receive_direct(edit self, index: u32, sequence: Sequence, payload: [u8
   if sequence <= @stays[index].last_queued { return @drop(:out_of_order) }
   if @phone_has(index, sequence) { return @drop(:already_received) }
   if payload.size > @limits.slot_size { return @drop(:too_large) }
+  if @limits.push_out { @make_room(index) }
   if charge_slot(edit @phones, @stays[index].account, @pool) is some(shortage) {
     return @drop(shortage)
   }
@@ -724,6 +756,7 @@ fn Buffer.receive_direct(edit self, index: u32, sequence: Sequence, payload: [u8
   }
 
   @pool.push(edit stay.ready, sequence, payload)
+  if @limits.push_out { rank(edit @ranking, index, stay, @phones) }
   @schedule(index)
   :queued
 }
@@ -743,6 +776,7 @@ fn Buffer.receive_forwarded(edit self, index: u32, sequence: Sequence, payload: 
   if not @fits_before_held(@stays[index], sequence) { return @drop(:out_of_order) }
   if @phone_has(index, sequence) { return @drop(:already_received) }
   if payload.size > @limits.slot_size { return @drop(:too_large) }
+  if @limits.push_out { @make_room(index) }
   if charge_slot(edit @phones, @stays[index].account, @pool) is some(shortage) {
     if @stays[index].held.is_empty() { return @drop(shortage) }
 
@@ -792,6 +826,30 @@ fn Buffer.free_already_received(edit self, index: u32) {
   }
 
   if stay.ready.is_empty() { @to_deliver.remove(index) }
+}
+
+// If the stay has no room for a packet, pushes out the oldest one of whichever stay gives way.
+fn Buffer.make_room(edit self, index: u32) {
+  loser = @stay_to_give_way(index) else return
+  edit stay = @stays[loser]
+  _ = @pool.free_first(edit stay.ready)
+  @phones.refund(stay.account, 1)
+  stay.pushed_out += 1
+  @counts.pushed_out += 1
+  rank(edit @ranking, loser, stay, @phones)
+}
+
+// Which stay gives up a slot to a packet for this one. Returns none if there's room already, or if
+// no stay may be made to.
+fn Buffer.stay_to_give_way(self, index: u32) -> u32? {
+  stay = @stays[index]
+  itself: u32? = if stay.idle_packets() > 0 { index } else { none }
+  if @phones.account(stay.account).slots_used == @limits.share { return itself }
+  if @pool.vacant_slots() > 0 { return none }
+
+  // If an idle stay took from one that had just one packet more, they'd only swap places.
+  fullest = try @ranking.leader()
+  if stay.is_idle() and fullest.packets < Int(stay.ready.size) + 2 { itself } else { fullest.stay }
 }
 
 // Counts a slot against a phone's share, or returns why it can't have one.
