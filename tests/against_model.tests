@@ -4,9 +4,15 @@ import ./helpers { LinkDown, at }
 import ./model { Command, Model, Offer, Sent }
 
 // A real tower and a plain one, which are given the same calls and have to answer alike.
-type Pair { tower: Buffer, model: Model, stays: List<StayId> = [], now: Int = 0 }
+type Pair { tower: Buffer, model: Model, crowd: Crowd, stays: List<StayId> = [], now: Int = 0 }
 
-const limits = Limits { slots: 7, slot_size: 3, share: 5, stays: 3, marker_timeout: 20ms }
+// How many phones there are, and how they behave.
+type Crowd { phones: Int, arrival_chance: F64, sleep_weight: F64 }
+
+const travelers = Crowd { phones: 2, arrival_chance: 0.8, sleep_weight: 1.0 }
+const sleepers = Crowd { phones: 4, arrival_chance: 0.4, sleep_weight: 20.0 }
+
+const small_tower = Limits { slots: 7, slot_size: 3, share: 5, stays: 3, marker_timeout: 20ms }
 
 fn Pair.open(edit self, phone: u64, is_moving_in: Bool) {
   @tower.advance(at(@now))
@@ -51,6 +57,16 @@ fn Pair.obey(edit self, n: Int, command: Command) -> Refusal? {
   none
 }
 
+fn Pair.receive(edit self, n: Int, route: Route, sequence: Int, payload: [u8]) {
+  verdict = @tower.receive(@stays[n], route, sequence, payload, at(@now))
+  var loser: Int? = none
+  for other, id in @stays {
+    if @tower.pushed_out(id) != @model.pushed_out(other) { loser = other }
+  }
+
+  expect verdict == @model.receive(n, route, sequence, payload, tie_break: loser)
+}
+
 fn Pair.deliver(edit self, only: Int?) {
   var sent: Sent? = none
   has_sent = if only is some(n) {
@@ -89,7 +105,10 @@ fn Pair.forward(edit self, is_link_up: Bool) {
 // clash.
 fn Pair.take_step(edit self, edit rng: random.Rng, step: Int) {
   open = List.filled_by(@stays.size, n => n).filter(n => @model.backlog(n) is not none)
-  if open.is_empty() or rng.chance(0.05) { return @open(u64(rng.below(2)), rng.chance(0.8)) }
+  if open.is_empty() or rng.chance(0.05) {
+    return @open(u64(rng.below(@crowd.phones)), rng.chance(@crowd.arrival_chance))
+  }
+
   var n = if rng.chance(0.9) { open[rng.below(open.size)] } else { rng.below(@stays.size) }
   if rng.chance(0.05) {
     @add_foreign_twin(n, bit: rng.below(64))
@@ -101,8 +120,7 @@ fn Pair.take_step(edit self, edit rng: random.Rng, step: Int) {
     0..=7 => {
       sequence = step / 4 + rng.below(4) + if route is :direct { 8 } else { 0 }
       payload = rng.bytes(if rng.chance(0.05) { 4 } else { rng.below(4) })
-      verdict = @tower.receive(@stays[n], route, sequence, payload, at(@now))
-      expect verdict == @model.receive(n, route, sequence, payload)
+      @receive(n, route, sequence, payload)
     }
     8 => {
       @tower.receive_marker(@stays[n], route, at(@now))
@@ -123,9 +141,8 @@ fn Pair.take_step(edit self, edit rng: random.Rng, step: Int) {
         :detach,
       ]
 
-      command = commands[
-        rng.weighted([4.0, 2.0, 1.0, 3.0, 2.0, 2.0, 0.5, 0.5]) else panic("there are weights")
-      ]
+      weights = [4.0, 2.0, @crowd.sleep_weight, 3.0, 2.0, 2.0, 0.5, 0.5]
+      command = commands[rng.weighted(weights) else panic("there are weights")]
       expect @obey(n, command) == @model.obey(n, command)
     }
   }
@@ -135,10 +152,13 @@ fn Pair.compare(self) {
   counts = @tower.counts
   expect counts == @model.counts and @tower.slots_used() == @model.slots_used()
   expect @tower.next_deadline() == @model.next_deadline().map(ms => at(ms))
-  for n, id in @stays { expect @tower.backlog(id) == @model.backlog(n) }
-  for phone in [u64(0), 1] {
+  for n, id in @stays {
+    expect @tower.backlog(id) == @model.backlog(n) and @tower.pushed_out(id) == @model.pushed_out(n)
+  }
+
+  for phone in 0..u64(@crowd.phones) {
     expect @tower.slots_used_by(phone) == @model.slots_used_by(phone)
-    expect @tower.slots_used_by(phone) <= limits.share
+    expect @tower.slots_used_by(phone) <= @tower.limits.share
   }
 
   passed_on = counts.delivered + counts.handed_over
@@ -146,13 +166,25 @@ fn Pair.compare(self) {
   expect counts.received == passed_on + unneeded + counts.lost() + @tower.slots_used()
 }
 
-test "a tower agrees with the plain one, whatever it's told and in whatever order" (seed: u64) {
+fn check_agreement(seed: u64, limits: Limits, crowd: Crowd) {
   var rng = random.new(seed)
-  var pair = Pair { tower: Buffer.new(limits, start_number: seed), model: Model.new(limits) }
+  var pair = Pair { tower: Buffer.new(limits, start_number: seed), model: Model.new(limits), crowd }
   for step in 0..600 {
     pair.now += rng.below(3)
     pair.model.advance(pair.now)
     pair.take_step(edit rng, step)
     pair.compare()
   }
+}
+
+test "a tower agrees with the plain one, whatever it's told and in whatever order" (seed: u64) {
+  check_agreement(seed, small_tower, travelers)
+}
+
+test "so does one that pushes packets out" (seed: u64) {
+  check_agreement(seed, Limits { ..small_tower, push_out: true }, travelers)
+}
+
+test "so does one whose phones mostly sleep, and compete for its pool" (seed: u64) {
+  check_agreement(seed, Limits { ..small_tower, stays: 5, push_out: true }, sleepers)
 }

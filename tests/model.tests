@@ -17,6 +17,7 @@ type Visit {
   is_moving: Bool = false,
   has_switched: Bool = false,
   gateway_has_ended: Bool = false,
+  pushed_out: Int = 0,
 }
 
 pub type Model {
@@ -51,6 +52,10 @@ fn Visit.first(self, standing: Standing) -> Int? {
   @packets.find_where(packet => packet.standing == standing)
 }
 
+fn Visit.is_idle(self) -> Bool {
+  @is_open and not @is_awake and not @awaits_old_tower and not @is_moving
+}
+
 fn Visit.relabel(edit self, from: Standing, to: Standing) {
   for edit packet in @packets {
     if packet.standing == from { packet.standing = to }
@@ -67,6 +72,10 @@ pub fn Model.backlog(self, n: Int) -> Backlog? {
   visit = @visits[n]
   if not visit.is_open { return none }
   Backlog { ready: visit.count(:ready), held: visit.count(:held), forwarded: visit.count(:sent_on) }
+}
+
+pub fn Model.pushed_out(self, n: Int) -> Int? {
+  if @visits[n].is_open { @visits[n].pushed_out } else { none }
 }
 
 pub fn Model.next_deadline(self) -> Int? {
@@ -136,11 +145,22 @@ pub fn Model.obey(edit self, n: Int, command: Command) -> Refusal? {
   none
 }
 
-pub fn Model.receive(edit self, n: Int, route: Route, sequence: Int, payload: [u8]) -> Verdict {
+// Any of one phone's equally full visits may give way, so tie_break says which to prefer.
+pub fn Model.receive(
+  edit self,
+  n: Int,
+  route: Route,
+  sequence: Int,
+  payload: [u8],
+  tie_break: Int?,
+) -> Verdict {
   @counts.received += 1
   if route is :direct and @visits[n].is_open and @visits[n].awaits_old_tower { @begin_wait(n) }
   if @objection(@visits[n], route, sequence, payload) is some(reason) { return @drop(reason) }
-  if @shortage(@visits[n].phone) is some(reason) {
+  losers = @who_may_give_way(n)
+  if losers.size > 0 {
+    @push_out(losers.first_where(loser => loser == tie_break) else losers[0])
+  } else if @shortage(@visits[n].phone) is some(reason) {
     verdict = @drop(reason)
     if route is :direct { return verdict }
     oldest = @visits[n].first(:held) else return verdict
@@ -258,6 +278,36 @@ fn Model.objection(self, visit: Visit, route: Route, sequence: Int, payload: [u8
 fn Model.shortage(self, phone: u64) -> Drop? {
   if @slots_used_by(phone) >= @limits.share { return :over_share }
   if @slots_used() >= @limits.slots { :pool_full } else { none }
+}
+
+fn Model.who_may_give_way(self, n: Int) -> List<Int> {
+  if not @limits.push_out { return [] }
+  visit = @visits[n]
+  shortage = @shortage(visit.phone) else return []
+  itself: List<Int> = if visit.is_idle() and visit.packets.size > 0 { [n] } else { [] }
+  if shortage is :over_share { return itself }
+
+  fullest = @fullest_idle_visits()
+  is_far_fuller = fullest.any(other => @visits[other].packets.size - visit.packets.size >= 2)
+  if not visit.is_idle() or is_far_fuller { fullest } else { itself }
+}
+
+// Of the idle visits that have the most packets, those of the lowest phone.
+fn Model.fullest_idle_visits(self) -> List<Int> {
+  var found = List.filled_by(@visits.size, n => n)
+  found.retain(n => @visits[n].is_idle() and @visits[n].packets.size > 0)
+  most = found.map(n => @visits[n].packets.size).max()
+  found.retain(n => @visits[n].packets.size == most)
+  lowest = found.map(n => @visits[n].phone).min()
+  found.filter(n => @visits[n].phone == lowest)
+}
+
+fn Model.push_out(edit self, n: Int) {
+  edit visit = @visits[n]
+  oldest = visit.packets.find_min_by(packet => packet.sequence) else panic("it has a packet")
+  _ = visit.packets.remove(oldest)
+  visit.pushed_out += 1
+  @counts.pushed_out += 1
 }
 
 fn Model.drop(edit self, reason: Drop) -> Verdict {
