@@ -57,7 +57,8 @@ test "when markers are lost or late, each missing packet is a counted straggler"
 }
 
 test "on bad links and in a tight pool, no phone gets a packet twice or out of order" (seed: u64) {
-  limits = Limits { slots: 20, slot_size: 12, share: 8, stays: 64, marker_timeout: 30ms }
+  push_out = each(false, true)
+  limits = Limits { slots: 20, slot_size: 12, share: 8, stays: 64, marker_timeout: 30ms, push_out }
   report = network.run(Scenario {
     ..busy_scenario(seed, loses_markers: true, marker_timeout: 30ms),
     limits,
@@ -84,4 +85,24 @@ test "an unreachable phone doesn't disturb its neighbor" {
   })
 
   expect report.received == 500 and report.interruptions.all(gap => gap.phone == 0)
+}
+
+fn with_push_out(scenario: Scenario) -> Scenario {
+  Scenario { ..scenario, limits: Limits { ..scenario.limits, push_out: true } }
+}
+
+test "four unreachable phones shut out a fifth, unless they have to give way" {
+  events = List.filled_by(4, phone => Event { at: 0s, action: :sleep, phone: u32(phone) })
+  scenario = Scenario { events, phones: 5, towers: 1, duration: 10s }
+  expect network.run(scenario).received_by_phone == [0, 0, 0, 0, 255]
+
+  report = network.run(with_push_out(scenario))
+  expect report.received_by_phone == [0, 0, 0, 0, 5000]
+  expect report.interruptions.all(gap => gap.phone != 4)
+  expect report.towers[0].pushed_out == 18_977 and report.still_buffered == 1023
+}
+
+test "while there's room, the option to push out changes nothing" (seed: u64) {
+  scenario = busy_scenario(seed, loses_markers: true, marker_timeout: 30ms)
+  expect network.run(with_push_out(scenario)) == network.run(scenario)
 }
