@@ -53,10 +53,35 @@ fn time_splices(backlog: u32) {
   Console.print("A canceled move with {Int(backlog).with_commas()} packets waiting: {each_round}")
 }
 
+// Packets come for sleeping phones that are chosen at random, and nearly all find the pool full.
+fn time_pushing_out(phones: u32) {
+  limits = Limits {
+    slots: 2 * phones,
+    slot_size: 64,
+    share: 256,
+    stays: phones,
+    marker_timeout: 100ms,
+    push_out: true,
+  }
+
+  var tower = Buffer.new(limits, start_number: 1), rng = random.new(1)
+  stays = List.filled_by(phones, phone => tower.attach(u64(phone)))
+  for stay in stays { tower.sleep(stay) }
+  payload = List.filled(64, u8(1))
+  start = Clock.monotonic()
+  for sequence in 0..packets {
+    tower.receive(stays[rng.below(phones)], :direct, sequence, payload, start)
+  }
+
+  each_packet = nanoseconds_each(Clock.monotonic() - start, packets)
+  Console.print("Pushing out among {Int(phones).with_commas()} sleeping phones: {each_packet} each")
+}
+
 fn main() {
   for phones in [u32(1000), 100_000] {
     for payload_size in [64, 1500] { time_traffic(phones, payload_size) }
   }
 
   for backlog in [u32(10), 10_000_000] { time_splices(backlog) }
+  for phones in [u32(1000), 100_000] { time_pushing_out(phones) }
 }

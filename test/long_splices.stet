@@ -6,6 +6,11 @@ const backlog = 1_000_000
 
 fn main() {
   limits = Limits { slots: backlog, slot_size: 0, share: backlog, stays: 1, marker_timeout: 1s }
+  cancel_moves(limits)
+  cancel_moves(Limits { ..limits, push_out: true })
+}
+
+fn cancel_moves(limits: Limits) {
   var tower = Buffer.new(limits, start_number: 1)
   start = Clock.monotonic()
   stay = tower.attach(7)
