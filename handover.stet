@@ -192,6 +192,15 @@ pub type Buffer {
     account.slots_used == @stays.sum(stay => if stay.is_on(index) { stay.size() } else { 0 })
   }
 
+  // The ranking is never out of date.
+  claim @ranking.stays == if @limits.push_out { @stays.size } else { 0 }
+  claim every index, stay in @stays {
+    if @limits.push_out { @ranking.entry(index).packets == stay.idle_packets() }
+  }
+  claim every index, stay in @stays {
+    if @limits.push_out and stay.idle_packets() > 0 { @is_for(stay, @ranking.entry(index).phone) }
+  }
+
   // Each packet that was passed to receive is either in a slot or counted once.
   claim @counts.received == @counts.settled() + @limits.slots - @pool.vacant_slots()
   claim @stays.sum(stay => stay.size()) + @pool.vacant_slots() == @limits.slots
@@ -728,6 +737,8 @@ fn Buffer.receive_direct(edit self, index: u32, sequence: Sequence, payload: [u8
   proved require @is_open(index)
 
   claim @has_readied_only(old self, index, result, sequence)
+  claim @has_counted(old self, result) and @has_numbers_of(old self)
+  claim every other in 0..@stays.size { other == index or @leaves_hold_alone(old self, other) }
 
   // New traffic isn't made ready while the stay is holding, and isn't held otherwise.
   claim if old @stays[index].is_holding {
@@ -765,6 +776,8 @@ fn Buffer.receive_forwarded(edit self, index: u32, sequence: Sequence, payload: 
   proved require @is_open(index)
 
   claim @has_readied_only(old self, index, result, sequence)
+  claim @has_counted(old self, result) and @has_numbers_of(old self)
+  claim every other in 0..@stays.size { other == index or @leaves_hold_alone(old self, other) }
 
   // Once the wait is over, a forwarded packet is counted as a straggler and is stored nowhere.
   claim (result == :dropped(:straggler)) == not old @stays[index].is_holding
@@ -807,7 +820,7 @@ fn Buffer.phone_has(self, index: u32, sequence: Sequence) -> Bool {
 
 // Frees the ready packets that the phone turns out to have, so that they don't use up its share.
 fn Buffer.free_already_received(edit self, index: u32) {
-  proved require @is_open(index), not @to_forward.has(index)
+  proved require @is_open(index), @stays[index].state is :awake
   claim @has_holds_of(old self) and @has_numbers_of(old self)
 
   // No packet that the phone lacks is freed.
@@ -830,6 +843,8 @@ fn Buffer.free_already_received(edit self, index: u32) {
 
 // If the stay has no room for a packet, pushes out the oldest one of whichever stay gives way.
 fn Buffer.make_room(edit self, index: u32) {
+  proved require @is_open(index)
+
   loser = @stay_to_give_way(index) else return
   edit stay = @stays[loser]
   _ = @pool.free_first(edit stay.ready)
@@ -842,6 +857,9 @@ fn Buffer.make_room(edit self, index: u32) {
 // Which stay gives up a slot to a packet for this one. Returns none if there's room already, or if
 // no stay may be made to.
 fn Buffer.stay_to_give_way(self, index: u32) -> u32? {
+  proved require @is_open(index)
+  claim if result is some(loser) { loser < @stays.size and @stays[loser].idle_packets() > 0 }
+
   stay = @stays[index]
   itself: u32? = if stay.idle_packets() > 0 { index } else { none }
   if @phones.account(stay.account).slots_used == @limits.share { return itself }
@@ -948,7 +966,7 @@ fn Buffer.next_forward(self, index: u32) -> Forward {
 
 // Takes the packet at the front of the stay, now that it has been sent.
 fn Buffer.mark_forwarded(edit self, index: u32) {
-  proved require @is_open(index), not @to_forward.has(index)
+  proved require @is_open(index), not @to_forward.has(index), not @stays[index].is_idle()
   claim @has_holds_of(old self) and @pool.has_packets_of(old @pool)
   claim every other, stay in @stays {
     @pool.slots_in(stay.ready)
@@ -1034,6 +1052,7 @@ spec fn Buffer.has_stays_of(self, other: Buffer) -> Bool {
     and identical(@vacant_stays, other.vacant_stays)
     and identical(@to_deliver, other.to_deliver)
     and identical(@timers, other.timers)
+    and identical(@ranking, other.ranking)
     and @now == other.now
 }
 
@@ -1132,7 +1151,8 @@ internal spec fn Buffer.is_stay_of(self, id: StayId, phone: u64) -> Bool {
   @is_current(id) and @is_for(@stays[id.index], phone)
 }
 
-// Whether the stay has the same slots ready, and after them this packet if it was queued.
+// Whether the stay has the same slots ready, and after them this packet if it was queued. An idle
+// stay may have had the first one pushed out.
 spec fn Buffer.has_readied_only(
   self,
   before: Buffer,
@@ -1142,13 +1162,20 @@ spec fn Buffer.has_readied_only(
 ) -> Bool {
   earlier = before.stays.get(index) else return false
   stay = @stays.get(index) else return false
-  ready_before = before.pool.slots_in(earlier.ready)
+  has_given_way = earlier.idle_packets() > 0 and stay.pushed_out > earlier.pushed_out
+  ready_before = before.pool.slots_in(earlier.ready)[Int(has_given_way)..]
   ready = @pool.slots_in(stay.ready)
   if verdict is not :queued { return ready == ready_before }
   ready.last() is some(slot)
     and ready == ready_before + [slot]
     and slot < @pool.slot_count()
     and @pool.sequence(slot) == sequence
+}
+
+// Whether one more packet has been received, and is a straggler only if its verdict says so.
+spec fn Buffer.has_counted(self, before: Buffer, verdict: Verdict) -> Bool {
+  @counts.received == before.counts.received + 1
+    and @counts.stragglers == before.counts.stragglers + Int(verdict == :dropped(:straggler))
 }
 
 // What the passing of time leaves as it was.
