@@ -212,6 +212,9 @@ pub type Buffer {
   }
   claim every pub method except [receive] { @counts.stragglers == old @counts.stragglers }
 
+  // Only a packet that's coming in can push one out.
+  claim every pub method except [receive] { @counts.pushed_out == old @counts.pushed_out }
+
   // Held traffic always has a deadline, which is at most the timeout away. The first timer is the
   // soonest.
   claim every stay in @stays { stay.held.size == 0 or stay.deadline is not none }
@@ -738,6 +741,15 @@ fn Buffer.receive_direct(edit self, index: u32, sequence: Sequence, payload: [u8
 
   claim @has_readied_only(old self, index, result, sequence)
   claim @has_counted(old self, result) and @has_numbers_of(old self)
+  claim @keeps_holding(old self, index)
+  claim every other, stay in @stays { stay.is_holding == (old @stays)[other].is_holding }
+  claim if (old self).is_old_to_phone(index, sequence) {
+    result is :dropped(_) and @keeps_held_slots(old self, index)
+  }
+
+  claim @has_spared_active_stay(old self, index, result)
+  claim @has_traded_at_most_one(old self, index, result)
+  claim every other in 0..@stays.size { @has_only_given_way(old self, other, to: index) }
   claim every other in 0..@stays.size { other == index or @leaves_hold_alone(old self, other) }
 
   // New traffic isn't made ready while the stay is holding, and isn't held otherwise.
@@ -777,6 +789,15 @@ fn Buffer.receive_forwarded(edit self, index: u32, sequence: Sequence, payload: 
 
   claim @has_readied_only(old self, index, result, sequence)
   claim @has_counted(old self, result) and @has_numbers_of(old self)
+  claim @keeps_holding(old self, index)
+  claim every other, stay in @stays { stay.is_holding == (old @stays)[other].is_holding }
+  claim if (old self).is_old_to_phone(index, sequence) {
+    result is :dropped(_) and @keeps_held_slots(old self, index)
+  }
+
+  claim @has_spared_active_stay(old self, index, result)
+  claim @has_traded_at_most_one(old self, index, result)
+  claim every other in 0..@stays.size { @has_only_given_way(old self, other, to: index) }
   claim every other in 0..@stays.size { other == index or @leaves_hold_alone(old self, other) }
 
   // Once the wait is over, a forwarded packet is counted as a straggler and is stored nowhere.
@@ -843,7 +864,13 @@ fn Buffer.free_already_received(edit self, index: u32) {
 
 // If the stay has no room for a packet, pushes out the oldest one of whichever stay gives way.
 fn Buffer.make_room(edit self, index: u32) {
-  proved require @is_open(index)
+  proved require @is_open(index), @limits.push_out
+
+  // An active stay that's within its share gets a slot, unless no idle stay has one to give.
+  claim if (old @stays)[index].is_active() and not (old self).is_at_share(index) {
+    not @is_at_share(index)
+      and (@pool.vacant_slots() > 0 or every other in old @stays { not other.can_give_way() })
+  }
 
   loser = @stay_to_give_way(index) else return
   edit stay = @stays[loser]
@@ -859,6 +886,7 @@ fn Buffer.make_room(edit self, index: u32) {
 fn Buffer.stay_to_give_way(self, index: u32) -> u32? {
   proved require @is_open(index)
   claim if result is some(loser) { loser < @stays.size and @stays[loser].idle_packets() > 0 }
+  claim if result is some(loser) and loser != index { @is_fullest(loser) }
 
   stay = @stays[index]
   itself: u32? = if stay.idle_packets() > 0 { index } else { none }
@@ -1135,7 +1163,7 @@ spec fn Buffer.leaves_hold_alone(self, before: Buffer, index: Int) -> Bool {
       and @pool.slots_in(stay.held) == before.pool.slots_in(earlier.held))
 }
 
-spec fn Buffer.is_current(self, id: StayId) -> Bool {
+internal spec fn Buffer.is_current(self, id: StayId) -> Bool {
   id.start_number == @start_number
     and @is_open(id.index)
     and @stays[id.index].generation == id.generation
@@ -1162,7 +1190,7 @@ spec fn Buffer.has_readied_only(
 ) -> Bool {
   earlier = before.stays.get(index) else return false
   stay = @stays.get(index) else return false
-  has_given_way = earlier.idle_packets() > 0 and stay.pushed_out > earlier.pushed_out
+  has_given_way = earlier.can_give_way() and stay.pushed_out > earlier.pushed_out
   ready_before = before.pool.slots_in(earlier.ready)[Int(has_given_way)..]
   ready = @pool.slots_in(stay.ready)
   if verdict is not :queued { return ready == ready_before }
@@ -1175,13 +1203,97 @@ spec fn Buffer.has_readied_only(
 // Whether one more packet has been received, and is a straggler only if its verdict says so.
 spec fn Buffer.has_counted(self, before: Buffer, verdict: Verdict) -> Bool {
   @counts.received == before.counts.received + 1
+    and @counts.delivered == before.counts.delivered
     and @counts.stragglers == before.counts.stragglers + Int(verdict == :dropped(:straggler))
+}
+
+// Whether it's awake, waiting for the old tower's end marker or moving. Any other open stay is
+// idle.
+spec fn Stay.is_active(self) -> Bool {
+  @state is :awake or @is_holding or @state.destination() is not none
+}
+
+spec fn Stay.can_give_way(self) -> Bool { not @is_active() and @size() > 0 }
+
+spec fn Buffer.is_at_share(self, index: u32) -> Bool {
+  stay = @stays.get(index) else return false
+  @phones.accounts.get(stay.account) is some(account) and account.slots_used == @limits.share
+}
+
+spec fn Buffer.phone_of(self, stay: Stay) -> Int {
+  @phones.accounts.get(stay.account)?.phone else 0
+}
+
+// Whether no idle stay has more packets than this one, or as many and a lower phone number.
+spec fn Buffer.is_fullest(self, index: Int) -> Bool {
+  stay = @stays.get(index) else return false
+  every other in @stays {
+    not other.can_give_way()
+      or other.size() < stay.size()
+      or (other.size() == stay.size() and @phone_of(stay) <= @phone_of(other))
+  }
+}
+
+// If an active stay was given a packet while an idle one could give way, nothing was lost to a full
+// pool. And unless its share was full, the packet didn't take the slot of another of its own.
+internal spec fn Buffer.has_spared_active_stay(
+  self,
+  before: Buffer,
+  index: u32,
+  verdict: Verdict,
+) -> Bool {
+  earlier = before.stays.get(index) else return false
+  stay = @stays.get(index) else return false
+  if not @limits.push_out or not earlier.is_active() { return true }
+  if every other in before.stays { not other.can_give_way() } { return true }
+  verdict != :dropped(:pool_full)
+    and @counts.pool_full == before.counts.pool_full
+    and (before.is_at_share(index)
+      or stay.size() == earlier.size() + Int(verdict is not :dropped(_)))
+}
+
+// Whether nothing was pushed out, or else one packet was, for one that had no room and has taken
+// its place. The stays' own counts rise by as much as the tower's.
+internal spec fn Buffer.has_traded_at_most_one(
+  self,
+  before: Buffer,
+  index: u32,
+  verdict: Verdict,
+) -> Bool {
+  pushed_out = @counts.pushed_out - before.counts.pushed_out
+  is_trade = @limits.push_out
+    and (before.is_at_share(index) or before.pool.vacant_slots() == 0)
+    and verdict is not :dropped(_)
+    and @pool.vacant_slots() == before.pool.vacant_slots()
+
+  (pushed_out == 0 or (pushed_out == 1 and is_trade))
+    and @stays.sum(stay => stay.pushed_out)
+      == before.stays.sum(stay => stay.pushed_out) + pushed_out
+}
+
+// Whether the stay had a packet pushed out only if it was idle. If the new packet was for another
+// stay, this one has the slots that it had, except that the fullest may have lost its first one to
+// a phone that was within its share.
+internal spec fn Buffer.has_only_given_way(self, before: Buffer, index: Int, to: u32) -> Bool {
+  earlier = before.stays.get(index) else return false
+  stay = @stays.get(index) else return false
+  lost = stay.pushed_out - earlier.pushed_out
+  if lost != 0 and not (lost == 1 and earlier.can_give_way()) { return false }
+  if index == to { return true }
+
+  ready_before = before.pool.slots_in(earlier.ready)
+  (lost == 0 or (before.is_fullest(index) and not before.is_at_share(to)))
+    and lost <= ready_before.size
+    and @pool.slots_in(stay.ready) == ready_before[lost..]
+    and @pool.slots_in(stay.held) == before.pool.slots_in(earlier.held)
+    and @pool.slots_in(stay.forwarded) == before.pool.slots_in(earlier.forwarded)
 }
 
 // What the passing of time leaves as it was.
 spec fn Buffer.has_only_waited(self, before: Buffer) -> Bool {
   @counts.stragglers == before.counts.stragglers
     and @counts.delivered == before.counts.delivered
+    and @counts.pushed_out == before.counts.pushed_out
     and @stays.size == before.stays.size
     and every index, stay in @stays {
       earlier = before.stays[index]

@@ -2,7 +2,7 @@
 // claims about its own callback, so these functions call the real ones and record what comes out.
 // The file is only here for its proofs, and the package's users can't import it.
 
-import ./handover { Address, Buffer, Delivery, Forward, Refusal, Route, Sequence, StayId }
+import ./handover { Address, Buffer, Delivery, Forward, Refusal, Route, Sequence, StayId, Verdict }
 
 pub data Heard { phone: u64, sequence: Sequence }
 
@@ -78,6 +78,29 @@ pub fn forward_next(edit tower: Buffer, now: MonotonicTime, is_link_up: Bool) ->
   }) catch LinkDown(_) {}
 
   offers
+}
+
+// A stay may become idle as its wait runs out, so these rules start from once the time has passed.
+pub fn receive(
+  edit tower: Buffer,
+  id: StayId,
+  route: Route,
+  sequence: Sequence,
+  payload: [u8],
+  now: MonotonicTime,
+) -> Verdict {
+  spec before = (old tower).advanced_to(now)
+
+  // A stay that isn't idle loses nothing to a full pool while an idle one could give way.
+  claim if before.is_current(id) { tower.has_spared_active_stay(before, id.index, result) }
+
+  // Only an idle stay has a packet pushed out, and just one goes for a packet that's taken in.
+  claim tower.has_traded_at_most_one(before, id.index, result)
+  claim every other in 0..tower.limits.stays {
+    tower.has_only_given_way(before, other, to: id.index)
+  }
+
+  tower.receive(id, route, sequence, payload, now)
 }
 
 // There's a case for each method that changes a Buffer.
