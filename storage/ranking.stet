@@ -84,7 +84,6 @@ proof fn comes_from_leaf(ranking: Ranking, n: Int) {
   claim node.packets == 0 or (node.stay < ranking.stays and node == ranking.entry(node.stay))
 
   if n < ranking.stays {
-    prove has_winner(ranking.nodes, n)
     comes_from_leaf(ranking, 2 * n)
     comes_from_leaf(ranking, 2 * n + 1)
   }
@@ -94,8 +93,5 @@ proof fn is_not_ahead_of_root(ranking: Ranking, n: Int) {
   require 1 <= n < ranking.nodes.size
   claim not ranking.nodes[n].is_ahead_of(ranking.nodes[1])
 
-  if n > 1 {
-    prove has_winner(ranking.nodes, n / 2)
-    is_not_ahead_of_root(ranking, n / 2)
-  }
+  if n > 1 { is_not_ahead_of_root(ranking, n / 2) }
 }
