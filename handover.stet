@@ -667,7 +667,8 @@ fn Buffer.close(edit self, index: u32) {
   @vacant_stays.add(index)
 }
 
-fn Buffer.set_state(edit self, index: u32, state: State) {
+// Unless this is inlined, having a call to rank in it slows a move even with push_out off.
+inline fn Buffer.set_state(edit self, index: u32, state: State) {
   proved require @is_open(index), state is not :closed
   proved require state is :leaving(_) or @stays[index].forwarded.size == 0
   proved require state is :ending(_) or @stays[index].state is not :ending(_)
