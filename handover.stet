@@ -873,6 +873,9 @@ fn Buffer.make_room(edit self, index: u32) {
       and (@pool.vacant_slots() > 0 or every other in old @stays { not other.can_give_way() })
   }
 
+  // Whenever a packet goes, the stay has room for the new one.
+  claim identical(self, old self) or (not @is_at_share(index) and @pool.vacant_slots() > 0)
+
   loser = @stay_to_give_way(index) else return
   edit stay = @stays[loser]
   _ = @pool.free_first(edit stay.ready)
