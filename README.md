@@ -57,8 +57,25 @@ fn main() {
 - **It's up to you to give each new `Buffer` a different start number.** It can be any `u64`, such as a count of restarts or a random draw. If a tower restarts with the same one, a packet for its old buffer may reach the wrong phone.
 - A stay's id includes the start number, so put the whole id on its packets. Every call treats an id with another start number as that of a closed stay, except that a packet for it is always a straggler, and never counts as canceled.
 
+## When room runs out
+By default, a packet that finds no room is dropped. So if the shares add up to more than the pool, a few unreachable phones can shut everyone else out. Set `push_out: true` in the limits to make them give way.
+
+A stay is *idle* while its phone is asleep there, it isn't waiting for the old tower's end marker, and it isn't moving to another tower. Only an idle stay gives way, and it loses its oldest packet, one for each that's taken in.
+
+| What's full | If the new packet's stay is idle | If it isn't |
+|-|-|-|
+| Its phone's share | Its own stay gives way. | No stay does. |
+| Only the pool | The fullest idle stay gives way if it has at least two packets more. Otherwise its own does. | The fullest idle stay gives way. |
+
+- Among equally full stays, the lowest phone number gives way.
+- If that leaves no packet to push out, it's as if the option were off. The new packet is dropped, unless it was forwarded and can take the slot of its stay's oldest held one.
+- A packet that's dropped for any other reason pushes nothing out.
+- `counts.pushed_out` is part of `counts.lost()`. `pushed_out(id)` gives a stay's own count since it opened. It returns none once the stay has closed, so ask before you `detach` it or forward its end marker.
+
+**It has a cost for a phone that's only napping,** since a tower can't tell that from one that's unreachable. A packet that was `queued` may now be lost before the phone wakes. After a nap that outlasts its share, the phone gets its newest packets, with a gap before them. And while the pool is full, even a short nap can cost it packets, though it's well within its share. Stays that aren't idle can take every one, including a packet that announces a call, but another idle stay never takes its last.
+
 ## The simulated network
-`network.run` plays a script of sleeps, moves, cancellations and lost markers against real buffers, on links that can delay, lose, repeat and reorder. It reports each interruption's length, to the millisecond.
+`network.run` plays a script of sleeps, moves, cancellations and lost markers against real buffers, on links that can delay, lose, repeat and reorder. The towers take their limits from the scenario, including `push_out`. It reports each interruption's length, to the millisecond, and how many packets each phone got, in `received_by_phone`.
 
 ```stet
 import mobile/handover/network { Event, Scenario }
@@ -83,7 +100,9 @@ An unreachable phone             500        48   196  906ms+ (sleep)
 ```
 
 ## Speed
-`stet build bench/main.stet -o tmp/bench && tmp/bench` times it. On one core of a shared machine, a 64-byte packet went in and out in about 50 ns among 1,000 phones, and about 200 ns among 100,000, where cache misses dominate. Beginning a move, forwarding a packet and canceling took 20 to 45 ns, whether 10 packets were waiting or 10 million.
+`stet build bench/main.stet -o tmp/bench && tmp/bench` times it. On one core of a shared machine, a 64-byte packet went in and out in about 50 ns among 1,000 phones, and about 200 ns among 100,000, where cache misses dominate. Beginning a move, forwarding a packet and canceling took about 15 ns, whether 10 packets were waiting or 10 million.
+
+With `push_out` on, the tower keeps its stays ranked, in 32 bytes for each. Any change to what an idle stay has takes about log2(`Limits.stays`) more steps, and so does a change of state, however long the backlog is. A packet that pushed another out took about 100 ns among 1,000 sleeping phones, and 500 to 800 ns among 100,000.
 
 ## What's proved, and what's tested
 The proofs are about one tower, under any calls in any order. They cover the calls that return or fail. That no call panics or loops forever is only tested, and indexes and sums are checked at run time.
@@ -95,18 +114,20 @@ The proofs are about one tower, under any calls in any order. They cover the cal
 | And no longer | Held traffic always has a deadline. The marker ends the holding. So does `advance`, or any call that takes something out, once the deadline has come, and `next_deadline` is the soonest one. | That what was held is then delivered, the old tower's wait for the gateway's marker, and when a stay closes. |
 | Stragglers | A forwarded packet for an open stay is a straggler exactly when the holding is over, and holding never resumes. A straggler is counted, and isn't stored. | Packets for a stay that has closed, and the sum in `counts.lost()`. |
 | Shares | The chains of all of a phone's stays never hold more than `Limits.share` slots between them, and `slots_used_by` is their real number. A packet that the phone is already known to have is dropped, and displaces no held one. | That a packet is accepted when there's room for it, and that `wake` frees the ones that the phone turns out to have. |
+| Pushing out | With the option on, while any idle stay has a packet, a packet for a stay that isn't idle is never dropped for a full pool, and displaces a held one only if its share is full. Only `receive` pushes a packet out, and only with the option on. It takes just one, from an idle stay, for a packet that had no room and is then accepted. If that's another stay, it loses its first packet, it's the fullest idle one (the lowest phone among equals), and the new packet's phone was within its share. All other stays keep their slots. | When a packet for an idle stay pushes one out, and whether that's its own or the fullest stay's. That a stay's first packet has its lowest number, and what `pushed_out` returns. That making room is quick. |
 | Nothing vanishes | Each slot is in just one chain, which is the vacant one or an open stay's. `counts.received` is the number of calls of `receive`, and equals the slots in use plus the other counts of packets. | Which count a packet goes in, apart from `delivered` and a straggler's. |
 | Sends between towers | `forward_next` offers the earliest ready packet of the stay whose turn it is, as it's stored, or that stay's end marker once it's empty and both of its streams have ended. A send that succeeds takes just that packet, or closes that stay. One that fails puts the stay at the back of the line, and changes nothing else. | That every stay with something to send is in the line, that the failure reaches you, and that a whole series of sends carries each packet in order and then the marker. |
 | Restarts | Every id that a buffer gives out has its start number. A call whose id has another one transmits nothing, and changes no stay beyond ending the waits that have run out. A packet with such an id is counted as a straggler. | What the other calls return for such an id. |
 | Splicing | A splice leaves the front chain's packets and then the back one's, in order and unchanged, and changes at most one slot. | That it takes constant time. |
 
-A tower forgets a phone with its last stay. So from one tower or visit to the next, the order depends on your passing the phone's last number to `wake`. The proofs about what's transmitted or forwarded are in proved.stet, and use callbacks that record each packet. A failure of the radio's callback is only tested. The compiler also checks that `receive`, `receive_marker` and `advance` never allocate. In the calls that send, it checks only the steps that choose a packet and take it off its chain.
+A tower forgets a phone with its last stay. So from one tower or visit to the next, the order depends on your passing the phone's last number to `wake`. The proofs about what's transmitted or forwarded are in proved.stet, and use callbacks that record each packet. Those about pushing out are there too. A failure of the radio's callback is only tested. The compiler also checks that `receive`, `receive_marker` and `advance` never allocate. In the calls that send, it checks only the steps that choose a packet and take it off its chain.
 
 That a move loses nothing given sound links, room and time, and all of the simulated network are only tested:
-- The chains are compared with lists, and a tower with a plain model under random calls, which include failed sends and other buffers' ids.
+- The chains are compared with lists, and a tower with a plain model under random calls, which include failed sends and other buffers' ids, with `push_out` on and off.
 - The whole network runs random moves by several phones at once. Other tests plant repeated, late and mixed-up packets, to show that its phones notice them.
 - The reported interruptions are compared between random scripts and the same ones delayed or slowed down.
-- test/splice_times.stet times an end marker, a timeout, a canceled move, a finished move and a detach, with a million packets in each of the stay's chains. test/long_splices.stet cancels a million moves in a row.
+- test/splice_times.stet times an end marker, a timeout, a canceled move, a finished move and a detach, with a million packets in each of the stay's chains. test/long_splices.stet cancels a million moves in a row. Both run with `push_out` on and off.
+- test/crowded_pool.stet pushes a million packets out of 100,000 sleeping phones' stays, and a million out of one long backlog.
 - test/full_pool.stet moves 100,000 phones and two million packets, on a link where every third send fails.
 
 NOTES.md has the choices that were made where the spec is silent.
