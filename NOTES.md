@@ -1,13 +1,13 @@
 # Notes
 
 ## Open questions
-None.
+- **Should a share be allowed below what the phone is already using?** The ticket lets a share be anything from 1 to the size of the pool, at once, and without dropping a packet. But a sleeping phone with 5 packets would then exceed a share of 2, against SPEC.md and rule 4. So that call is refused, as `share_below_use`, though the ticket lists only two refusals. The cost is that a caller has to wait for a backlog to shrink before lowering the share past it. To accept the call instead, rule 4 would have to become "a phone that's at or over its share gains no slot".
 
 ## Rules that must always hold
 1. A phone never gets a packet twice or out of order.
 2. New traffic waits for the end marker or its timeout, and no longer.
 3. A forwarded packet that comes after that is never delivered, even if it would still be in order, and is counted as lost.
-4. One phone never takes more than its share of a tower's pool.
+4. One phone never takes more than its share of a tower's pool. That's its own share if one is set, and otherwise the one in the limits.
 5. If the links lose nothing and there's room and time, no move loses a packet, even one that's canceled or overtaken by a second move.
 6. No packet vanishes uncounted, and no slot of the pool leaks.
 7. Splicing a backlog takes the same time however long it is.
@@ -16,10 +16,12 @@ None.
 10. With `push_out` on, a stay that isn't idle never loses a packet to a full pool while any idle stay has one. A stay is *idle* while its phone is asleep there, it isn't waiting for the old tower's end marker, and it isn't moving to another tower.
 11. Only an idle stay ever has a packet pushed out, and just one goes for each packet that's taken in its place.
 12. Making room doesn't go through all of the stays or along a backlog, and doesn't allocate.
+13. Setting a share never drops or reorders a packet, and changes no count, no deadline and no other phone's share.
+14. A refused call to set a share changes nothing.
 
 ## Other rules
 - When there's no room and nothing is pushed out, the packet that's arriving is dropped. The exception is a forwarded packet, which takes the slot of its stay's oldest held one, so that new traffic can't shut out the backlog.
-- A share is a limit and not a reservation, and is the same for every phone. If the shares add up to more than the pool, unreachable phones can fill it between them, and then a phone that's awake gets nothing, unless `push_out` is on.
+- A share is a limit and not a reservation. If the shares add up to more than the pool, unreachable phones can fill it between them, and then a phone that's awake gets nothing, unless `push_out` is on.
 - With `push_out` on, a packet that would otherwise be accepted but finds no room pushes out an idle stay's oldest, which is counted as `pushed_out` and as lost:
   - If its phone's share is full, only its own stay can give way.
   - If only the pool is full, the idle stay with the most packets does, and among equals the one with the lowest phone number.
