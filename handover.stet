@@ -25,7 +25,7 @@ pub type Sequence = pool.Sequence
 pub data Limits {
   slots: u32,             // How many packets the pool holds.
   slot_size: u32 = 1500,  // The most bytes in a packet.
-  share: u32,             // The most slots that one phone may use.
+  share: u32,             // The most slots that one phone may use, unless set_share says otherwise.
   stays: u32,             // The most stays that may be open at once.
 
   // The longest that a stay waits for an end marker.
@@ -61,7 +61,15 @@ pub type Forward = packet(Sequence, [u8]) | end_marker
 pub data Backlog { ready: u32, held: u32, forwarded: u32 }
 
 // A call that's refused changes nothing, apart from advancing the clock.
-pub type Refusal = too_many_stays | unknown_stay | moving | not_moving | too_late
+pub type Refusal =
+  | too_many_stays
+  | unknown_stay
+  | moving
+  | not_moving
+  | too_late
+  | unknown_phone
+  | share_out_of_range
+  | share_below_use
 
 Refusal is Shown {
   fn text(self) -> Text {
@@ -71,6 +79,9 @@ Refusal is Shown {
       :moving => "the phone is moving to another tower"
       :not_moving => "the phone hasn't begun to move"
       :too_late => "the gateway has already switched, so the move can't be canceled"
+      :unknown_phone => "that phone has no open stay"
+      :share_out_of_range => "a share has to be from 1 to Limits.slots"
+      :share_below_use => "the phone is already using more slots than that share"
     }
   }
 }
@@ -178,9 +189,9 @@ pub type Buffer {
   claim every index, stay in @stays { @timers.has(index) == (stay.deadline is not none) }
   claim every stay in @stays { stay.is_open() or stay.deadline is none }
 
-  // An account is charged for just the slots that its stays' chains hold, and its share is the one
-  // in the limits.
-  claim @phones.share == @limits.share
+  // An account is charged for just the slots that its stays' chains hold, and its share starts as
+  // the one in the limits.
+  claim @phones.default_share == @limits.share
   claim every stay in @stays {
     not stay.is_open()
       or (stay.account < @phones.accounts.size and @phones.accounts[stay.account].stays > 0)
@@ -413,6 +424,16 @@ pub fn Buffer.cancel_arrival(edit self, id: StayId) fails Refusal {
   @abandon(index)
 }
 
+// Gives the phone a share of its own, from 1 to the size of the pool. It covers all of the phone's
+// stays here, until the last one closes. It can't be less than slots_used_by(phone), since the
+// phone would then either exceed its share or lose packets.
+pub fn Buffer.set_share(edit self, phone: u64, share: u32) fails Refusal {
+  account = @phones.by_phone.get(phone) else fail :unknown_phone
+  if share < 1 or share > @limits.slots { fail :share_out_of_range }
+  if share < @phones.account(account).slots_used { fail :share_below_use }
+  @phones.set_share(account, share)
+}
+
 // Takes in a packet, and copies its payload into the pool. A packet that's dropped is counted, and
 // so is one that's pushed out to make room.
 pub fn Buffer.receive(
@@ -579,10 +600,13 @@ pub fn Buffer.slots_used(self) -> u32 { @limits.slots - @pool.vacant_slots() }
 pub fn Buffer.slots_used_by(self, phone: u64) -> u32 {
   // The chains of a phone's stays never have more slots between them than its share.
   claim result == @stays.sum(stay => if @is_for(stay, phone) { @slots_of(stay).size } else { 0 })
-  claim result <= @limits.share
+  claim if @share_of(phone) is some(share) { result <= share } else { result == 0 }
 
   @phones.slots_used(phone)
 }
+
+// The most slots that the phone may use here. Returns none if it has no open stay.
+pub fn Buffer.share_of(self, phone: u64) -> u32? { @phones.share_of(phone) }
 
 // The highest number that the phone is known to have. It's for the proofs in proved.stet.
 internal fn Buffer.last_received(self, phone: u64) -> Int? {
@@ -893,8 +917,9 @@ fn Buffer.stay_to_give_way(self, index: u32) -> u32? {
   claim if result is some(loser) and loser != index { @is_fullest(loser) }
 
   stay = @stays[index]
+  account = @phones.account(stay.account)
   itself: u32? = if stay.idle_packets() > 0 { index } else { none }
-  if @phones.account(stay.account).slots_used == @limits.share { return itself }
+  if account.slots_used == account.share { return itself }
   if @pool.vacant_slots() > 0 { return none }
 
   // If an idle stay took from one that had just one packet more, they'd only swap places.
@@ -1221,7 +1246,7 @@ spec fn Stay.can_give_way(self) -> Bool { not @is_active() and @size() > 0 }
 
 spec fn Buffer.is_at_share(self, index: u32) -> Bool {
   stay = @stays.get(index) else return false
-  @phones.accounts.get(stay.account) is some(account) and account.slots_used == @limits.share
+  @phones.accounts.get(stay.account) is some(account) and account.slots_used == account.share
 }
 
 spec fn Buffer.phone_of(self, stay: Stay) -> Int {

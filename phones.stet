@@ -41,10 +41,8 @@ pub type Phones {
   pub readonly accounts: List<Account>,
   vacant: List<u32>,
   pub readonly by_phone: Map<u64, u32>,
-  pub readonly share: u32,
+  pub readonly default_share: u32,  // What an account's share is when it's opened.
 }
-  claim every account in @accounts { account.share == @share }
-
   // A phone that has stays has one account, and any other phone has none.
   claim every index, account in @accounts {
     account.stays == 0 or (@by_phone.get(account.phone) is some(found) and found == index)
@@ -56,8 +54,8 @@ pub type Phones {
   claim every index in @vacant { index < @accounts.size and @accounts[index].stays == 0 }
   claim @vacant.all_distinct(index => index)
 
-pub fn Phones.new(max_phones: u32, share: u32) -> Phones {
-  var phones = Phones { accounts: [], vacant: [], by_phone: Map(), share }
+pub fn Phones.new(max_phones: u32, default_share: u32) -> Phones {
+  var phones = Phones { accounts: [], vacant: [], by_phone: Map(), default_share }
   phones.accounts.reserve(max_phones)
   phones.vacant.reserve(max_phones)
   phones.by_phone.reserve(max_phones)
@@ -73,6 +71,15 @@ pub fn Phones.refund(edit self, index: u32, slots: u32) { @accounts[index].refun
 pub fn Phones.try_advance(edit self, index: u32, sequence: Sequence) -> Bool {
   @accounts[index].try_advance(sequence)
 }
+
+pub fn Phones.set_share(edit self, index: u32, share: u32) {
+  proved require index < @accounts.size and @accounts[index].slots_used <= share
+
+  @accounts[index].share = share
+}
+
+// Returns none if the phone has no account.
+pub fn Phones.share_of(self, phone: u64) -> u32? { @accounts[try @by_phone.get(phone)].share }
 
 pub fn Phones.slots_used(self, phone: u64) -> u32 {
   if @by_phone.get(phone) is some(index) { @accounts[index].slots_used } else { 0 }
@@ -94,7 +101,14 @@ pub fn Phones.add_stay(edit self, phone: u64) -> u32 {
     return index
   }
 
-  account = Account { phone, share: @share, slots_used: 0, last_received: no_packet, stays: 1 }
+  account = Account {
+    phone,
+    share: @default_share,
+    slots_used: 0,
+    last_received: no_packet,
+    stays: 1,
+  }
+
   index = @vacant.pop() else u32(@accounts.size)
   if index == @accounts.size { @accounts.push(account) } else { @accounts[index] = account }
   @by_phone[phone] = index

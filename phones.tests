@@ -1,5 +1,5 @@
 test "a phone's stays share one account, which lasts as long as any of them" {
-  var phones = Phones.new(2, share: 2)
+  var phones = Phones.new(2, default_share: 2)
   first = phones.add_stay(7)
   expect phones.add_stay(7) == first and phones.add_stay(8) != first
   expect phones.try_charge(first) and phones.try_charge(first)
@@ -12,7 +12,7 @@ test "a phone's stays share one account, which lasts as long as any of them" {
 }
 
 test "a reused account remembers nothing of its last phone" {
-  var phones = Phones.new(1, share: 2)
+  var phones = Phones.new(1, default_share: 2)
   index = phones.add_stay(7)
   expect phones.try_advance(index, 5) and not phones.try_advance(index, 5)
   phones.remove_stay(index)

@@ -33,6 +33,26 @@ pub fn drain(edit tower: Buffer, ms: Int = 0) -> List<Int> {
   sequences
 }
 
+// Opens a stay for a sleeping phone, and gives it these packets, which all have to be queued.
+pub fn sleeper(edit tower: Buffer, phone: u64, sequences: [Int]) -> StayId {
+  stay = tower.attach(phone)
+  tower.sleep(stay)
+  expect send(edit tower, stay, sequences).all(verdict => verdict is :queued)
+  stay
+}
+
+// Returns the numbers of the packets that the phone gets.
+pub fn wake(edit tower: Buffer, stay: StayId) -> List<Int> {
+  tower.wake(stay, none)
+  var sequences = List<Int>()
+  while tower.deliver_to(stay, at(0), packet => {
+    expect packet.payload.utf8() == "#{packet.sequence}"
+    sequences.push(packet.sequence)
+  }) {}
+
+  sequences
+}
+
 // Begins a move, and returns the stay at the new tower.
 pub fn move(edit from: Buffer, stay: StayId, edit to: Buffer) -> StayId {
   next = to.prepare_arrival(ann)

@@ -1,29 +1,9 @@
 import handover { Address, Buffer, Counts, Limits, StayId }
-import ./helpers { at, send }
+import ./helpers { at, send, sleeper, wake }
 
 fn new_tower(slots: u32, share: u32, stays: u32 = 4, push_out: Bool = true) -> Buffer {
   limits = Limits { slots, slot_size: 8, share, stays, marker_timeout: 100ms, push_out }
   Buffer.new(limits, start_number: 1)
-}
-
-// Opens a stay for a sleeping phone, and gives it these packets, which all have to be queued.
-fn sleeper(edit tower: Buffer, phone: u64, sequences: [Int]) -> StayId {
-  stay = tower.attach(phone)
-  tower.sleep(stay)
-  expect send(edit tower, stay, sequences).all(verdict => verdict is :queued)
-  stay
-}
-
-// Returns the numbers of the packets that the phone gets.
-fn wake(edit tower: Buffer, stay: StayId) -> List<Int> {
-  tower.wake(stay, none)
-  var sequences = List<Int>()
-  while tower.deliver_to(stay, at(0), packet => {
-    expect packet.payload.utf8() == "#{packet.sequence}"
-    sequences.push(packet.sequence)
-  }) {}
-
-  sequences
 }
 
 test "the fullest sleeping phone gives way to one that's awake, or the lowest of equals" {
