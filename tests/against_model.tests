@@ -57,6 +57,16 @@ fn Pair.obey(edit self, n: Int, command: Command) -> Refusal? {
   none
 }
 
+fn Pair.set_share(edit self, phone: u64, share: u32) {
+  expected = @model.set_share(phone, share)
+  @tower.set_share(phone, share) catch e {
+    expect expected == e
+    return
+  }
+
+  expect expected is none
+}
+
 fn Pair.receive(edit self, n: Int, route: Route, sequence: Int, payload: [u8]) {
   verdict = @tower.receive(@stays[n], route, sequence, payload, at(@now))
   var loser: Int? = none
@@ -158,7 +168,8 @@ fn Pair.compare(self) {
 
   for phone in 0..u64(@crowd.phones) {
     expect @tower.slots_used_by(phone) == @model.slots_used_by(phone)
-    expect @tower.slots_used_by(phone) <= @tower.limits.share
+    expect @tower.share_of(phone) == @model.share_of(phone)
+    expect @tower.slots_used_by(phone) <= (@model.share_of(phone) else 0)
   }
 
   passed_on = counts.delivered + counts.handed_over
@@ -166,13 +177,17 @@ fn Pair.compare(self) {
   expect counts.received == passed_on + unneeded + counts.lost() + @tower.slots_used()
 }
 
-fn check_agreement(seed: u64, limits: Limits, crowd: Crowd) {
+fn check_agreement(seed: u64, limits: Limits, crowd: Crowd, sets_shares: Bool = false) {
   var rng = random.new(seed)
   var pair = Pair { tower: Buffer.new(limits, start_number: seed), model: Model.new(limits), crowd }
   for step in 0..600 {
     pair.now += rng.below(3)
     pair.model.advance(pair.now)
     pair.take_step(edit rng, step)
+    if sets_shares and rng.chance(0.1) {
+      pair.set_share(u64(rng.below(crowd.phones)), u32(rng.below(limits.slots + 2)))
+    }
+
     pair.compare()
   }
 }
@@ -187,4 +202,9 @@ test "so does one that pushes packets out" (seed: u64) {
 
 test "so does one whose phones mostly sleep, and compete for its pool" (seed: u64) {
   check_agreement(seed, Limits { ..small_tower, stays: 5, push_out: true }, sleepers)
+}
+
+test "so does one whose phones are given shares of their own" (seed: u64) {
+  limits = Limits { ..small_tower, share: 3, stays: 4, push_out: each(false, true) }
+  check_agreement(seed, limits, each(travelers, sleepers), sets_shares: true)
 }

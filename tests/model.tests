@@ -25,6 +25,7 @@ pub type Model {
   pub counts: Counts,
   visits: List<Visit>,
   phones_last: Map<u64, Int>,
+  own_shares: Map<u64, u32>,
   waits: List<(Int, Int)>,  // A visit, and the millisecond at which its wait began.
   radio_turns: List<Int>,
   link_turns: List<Int>,
@@ -37,6 +38,7 @@ pub fn Model.new(limits: Limits) -> Model {
     counts: Counts {},
     visits: [],
     phones_last: Map(),
+    own_shares: Map(),
     waits: [],
     radio_turns: [],
     link_turns: [],
@@ -68,6 +70,23 @@ pub fn Model.slots_used_by(self, phone: u64) -> Int {
   @visits.sum(visit => if visit.phone == phone { visit.packets.size } else { 0 })
 }
 
+fn Model.is_visiting(self, phone: u64) -> Bool {
+  @visits.any(visit => visit.is_open and visit.phone == phone)
+}
+
+pub fn Model.share_of(self, phone: u64) -> u32? {
+  if not @is_visiting(phone) { return none }
+  @own_shares.get(phone) else @limits.share
+}
+
+pub fn Model.set_share(edit self, phone: u64, share: u32) -> Refusal? {
+  if not @is_visiting(phone) { return :unknown_phone }
+  if not (1 <= share <= @limits.slots) { return :share_out_of_range }
+  if @slots_used_by(phone) > share { return :share_below_use }
+  @own_shares[phone] = share
+  none
+}
+
 pub fn Model.backlog(self, n: Int) -> Backlog? {
   visit = @visits[n]
   if not visit.is_open { return none }
@@ -84,7 +103,7 @@ pub fn Model.next_deadline(self) -> Int? {
 
 pub fn Model.open(edit self, phone: u64, is_moving_in: Bool) -> Refusal? {
   if @visits.count(visit => visit.is_open) == @limits.stays { return :too_many_stays }
-  if not @visits.any(visit => visit.is_open and visit.phone == phone) { @phones_last[phone] = -1 }
+  if not @is_visiting(phone) { @phones_last[phone] = -1 }
   @visits.push(Visit { phone, is_awake: not is_moving_in, awaits_old_tower: is_moving_in })
   none
 }
@@ -276,7 +295,8 @@ fn Model.objection(self, visit: Visit, route: Route, sequence: Int, payload: [u8
 }
 
 fn Model.shortage(self, phone: u64) -> Drop? {
-  if @slots_used_by(phone) >= @limits.share { return :over_share }
+  share = @share_of(phone) else panic("an open visit's phone has a share")
+  if @slots_used_by(phone) >= share { return :over_share }
   if @slots_used() >= @limits.slots { :pool_full } else { none }
 }
 
@@ -348,6 +368,7 @@ fn Model.close(edit self, n: Int) {
   @visits[n].is_open = false
   @visits[n].is_awake = false
   @visits[n].packets.clear()
+  if not @is_visiting(@visits[n].phone) { _ = @own_shares.swap_remove(@visits[n].phone) }
   @end_wait(n)
 }
 
