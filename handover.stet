@@ -274,6 +274,15 @@ pub type Buffer {
     }
   }
 
+  // A phone's first stay starts with the share in the limits, and only set_share changes it.
+  claim every pub method except [set_share] {
+    every number: u64 {
+      if @phones.share_of(number) is some(share) {
+        share == ((old @phones).share_of(number) else @limits.share)
+      }
+    }
+  }
+
 // Reserves all of the memory that the buffer needs. Give each new buffer a different start number,
 // such as a count of restarts or a random draw. The buffer can't check that you have.
 pub fn Buffer.new(limits: Limits, start_number: u64) -> Buffer {
@@ -428,6 +437,24 @@ pub fn Buffer.cancel_arrival(edit self, id: StayId) fails Refusal {
 // stays here, until the last one closes. It can't be less than slots_used_by(phone), since the
 // phone would then either exceed its share or lose packets.
 pub fn Buffer.set_share(edit self, phone: u64, share: u32) fails Refusal {
+  claim if (old self).share_of(phone) is none {
+    fails :unknown_phone
+  } else if not (1 <= share <= @limits.slots) {
+    fails :share_out_of_range
+  } else if (old self).slots_used_by(phone) > share {
+    fails :share_below_use
+  } else {
+    succeeds and @share_of(phone) == share
+  }
+
+  // No packet, count, deadline or other phone's share changes, and a refusal changes nothing.
+  claim identical(self, Buffer { ..old self, phones: @phones })
+  claim every other: u64 {
+    other == phone or @share_of(other) == (old self).share_of(other)
+  }
+
+  claim if fails { identical(self, old self) }
+
   account = @phones.by_phone.get(phone) else fail :unknown_phone
   if share < 1 or share > @limits.slots { fail :share_out_of_range }
   if share < @phones.account(account).slots_used { fail :share_below_use }
@@ -606,7 +633,11 @@ pub fn Buffer.slots_used_by(self, phone: u64) -> u32 {
 }
 
 // The most slots that the phone may use here. Returns none if it has no open stay.
-pub fn Buffer.share_of(self, phone: u64) -> u32? { @phones.share_of(phone) }
+pub fn Buffer.share_of(self, phone: u64) -> u32? {
+  claim (result is not none) == any stay in @stays { @is_for(stay, phone) }
+
+  @phones.share_of(phone)
+}
 
 // The highest number that the phone is known to have. It's for the proofs in proved.stet.
 internal fn Buffer.last_received(self, phone: u64) -> Int? {
@@ -772,6 +803,7 @@ fn Buffer.receive_direct(edit self, index: u32, sequence: Sequence, payload: [u8
     result is :dropped(_) and @keeps_held_slots(old self, index)
   }
 
+  claim @has_honored_share(old self, index, result)
   claim @has_spared_active_stay(old self, index, result)
   claim @has_traded_at_most_one(old self, index, result)
   claim every other in 0..@stays.size { @has_only_given_way(old self, other, to: index) }
@@ -820,6 +852,7 @@ fn Buffer.receive_forwarded(edit self, index: u32, sequence: Sequence, payload: 
     result is :dropped(_) and @keeps_held_slots(old self, index)
   }
 
+  claim @has_honored_share(old self, index, result)
   claim @has_spared_active_stay(old self, index, result)
   claim @has_traded_at_most_one(old self, index, result)
   claim every other in 0..@stays.size { @has_only_given_way(old self, other, to: index) }
@@ -1247,6 +1280,17 @@ spec fn Stay.can_give_way(self) -> Bool { not @is_active() and @size() > 0 }
 spec fn Buffer.is_at_share(self, index: u32) -> Bool {
   stay = @stays.get(index) else return false
   @phones.accounts.get(stay.account) is some(account) and account.slots_used == account.share
+}
+
+// Whether nothing was lost as over a share, unless the phone had used all of its own.
+internal spec fn Buffer.has_honored_share(
+  self,
+  before: Buffer,
+  index: u32,
+  verdict: Verdict,
+) -> Bool {
+  before.is_at_share(index)
+    or (verdict != :dropped(:over_share) and @counts.over_share == before.counts.over_share)
 }
 
 spec fn Buffer.phone_of(self, stay: Stay) -> Int {

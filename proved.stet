@@ -94,6 +94,9 @@ pub fn receive(
   // A stay that isn't idle loses nothing to a full pool while an idle one could give way.
   claim if before.is_current(id) { tower.has_spared_active_stay(before, id.index, result) }
 
+  // Nothing is lost as over a share while the phone has some of its own left.
+  claim tower.has_honored_share(before, id.index, result)
+
   // Only an idle stay has a packet pushed out, and just one goes for a packet that's taken in.
   claim tower.has_traded_at_most_one(before, id.index, result)
   claim every other in 0..tower.limits.stays {
@@ -114,6 +117,7 @@ pub type Call =
   | finish_move(StayId, MonotonicTime)
   | cancel_move(StayId)
   | cancel_arrival(StayId)
+  | set_share(u64, u32)
   | receive(StayId, Route, Sequence, List<u8>, MonotonicTime)
   | receive_marker(StayId, Route, MonotonicTime)
   | advance(MonotonicTime)
@@ -128,7 +132,8 @@ spec fn Call.address(self) -> (StayId, MonotonicTime?)? {
     :begin_move(id, _) | :cancel_move(id) | :cancel_arrival(id) => (id, none)
     :receive(id, _, _, _, now) | :receive_marker(id, _, now) => (id, now)
     :finish_move(id, now) | :deliver_to(id, now) => (id, now)
-    :attach(_) | :prepare_arrival(_) | :advance(_) | :deliver_next(_) | :forward_next(_, _) => none
+    :attach(_) | :prepare_arrival(_) | :set_share(_, _) => none
+    :advance(_) | :deliver_next(_) | :forward_next(_, _) => none
   }
 }
 
@@ -214,6 +219,7 @@ fn make(edit tower: Buffer, call: Call) -> Heard? fails Refusal {
     :finish_move(id, now) => tower.finish_move(id, now)
     :cancel_move(id) => tower.cancel_move(id)
     :cancel_arrival(id) => tower.cancel_arrival(id)
+    :set_share(phone, share) => tower.set_share(phone, share)
     :receive(id, route, sequence, payload, now) => tower.receive(id, route, sequence, payload, now)
     :receive_marker(id, route, now) => tower.receive_marker(id, route, now)
     :advance(now) => tower.advance(now)
