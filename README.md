@@ -57,6 +57,24 @@ fn main() {
 - **It's up to you to give each new `Buffer` a different start number.** It can be any `u64`, such as a count of restarts or a random draw. If a tower restarts with the same one, a packet for its old buffer may reach the wrong phone.
 - A stay's id includes the start number, so put the whole id on its packets. Every call treats an id with another start number as that of a closed stay, except that a packet for it is always a straggler, and never counts as canceled.
 
+## A phone's own share
+A phone starts with the share in the limits. To give a stream more, or a meter less, set its own by the phone's number:
+
+- `set_share(phone, share)` takes effect at once, whether the phone is awake, asleep, arriving or moving, and you can call it again. It never drops or reorders a packet.
+- `share_of(phone)` returns the phone's share, or none if it has no open stay at this tower.
+
+A call of `set_share` that's refused changes nothing, and fails with the first of these that applies:
+
+| Refusal | Why |
+|-|-|
+| `unknown_phone` | The phone has no open stay here. |
+| `share_out_of_range` | The share isn't from 1 to `Limits.slots`. |
+| `share_below_use` | The phone is already using more slots than that, and would exceed its share. To stop its backlog from growing, set the share to `slots_used_by(phone)`, and lower it again once packets have gone out. |
+
+- The share covers all of the phone's stays at the tower, including one that opens later. It's forgotten when the last one closes.
+- Every rule about a full share uses the phone's own, with `push_out` on or off. A larger share reserves nothing, and the fullest idle stay is still the one with the most packets.
+- **A share doesn't travel with a move.** Set it at the new tower straight after `prepare_arrival`, or a backlog that fitted at the old tower may be dropped at the new one.
+
 ## When room runs out
 By default, a packet that finds no room is dropped. So if the shares add up to more than the pool, a few unreachable phones can shut everyone else out. Set `push_out: true` in the limits to make them give way.
 
@@ -113,7 +131,8 @@ The proofs are about one tower, under any calls in any order. They cover the cal
 | New traffic waits | An arriving stay holds until the old tower's marker for that stay or its deadline, unless `detach` or `cancel_arrival` closes it. Until then a new packet is held or dropped, and never made ready. The deadline is a whole timeout away when it's set, and doesn't move. | Which packet or signal starts the wait. |
 | And no longer | Held traffic always has a deadline. The marker ends the holding. So does `advance`, or any call that takes something out, once the deadline has come, and `next_deadline` is the soonest one. | That what was held is then delivered, the old tower's wait for the gateway's marker, and when a stay closes. |
 | Stragglers | A forwarded packet for an open stay is a straggler exactly when the holding is over, and holding never resumes. A straggler is counted, and isn't stored. | Packets for a stay that has closed, and the sum in `counts.lost()`. |
-| Shares | The chains of all of a phone's stays never hold more than `Limits.share` slots between them, and `slots_used_by` is their real number. A packet that the phone is already known to have is dropped, and displaces no held one. | That a packet is accepted when there's room for it, and that `wake` frees the ones that the phone turns out to have. |
+| Shares | The chains of all of a phone's stays never hold more than `share_of(phone)` slots between them, and `slots_used_by` is their real number. `receive` loses no packet as over a share unless the phone's own is full. A packet that the phone is already known to have is dropped, and displaces no held one. | That a packet is accepted when there's room for it, and that `wake` frees the ones that the phone turns out to have. |
+| Setting a share | `set_share` is refused for just the three reasons above, in that order, and then changes nothing. Otherwise the phone has the new share, and no packet, count, deadline or other phone's share changes. A phone has a share exactly while it has an open stay. It starts as the one in the limits, and no other call changes it. | That it's quick. |
 | Pushing out | With the option on, while any idle stay has a packet, a packet for a stay that isn't idle is never dropped for a full pool, and displaces a held one only if its share is full. Only `receive` pushes a packet out, and only with the option on. It takes just one, from an idle stay, for a packet that had no room and is then accepted. If that's another stay, it loses its first packet, it's the fullest idle one (the lowest phone among equals), and the new packet's phone was within its share. All other stays keep their slots. | When a packet for an idle stay pushes one out, and whether that's its own or the fullest stay's. That a stay's first packet has its lowest number, and what `pushed_out` returns. That making room is quick. |
 | Nothing vanishes | Each slot is in just one chain, which is the vacant one or an open stay's. `counts.received` is the number of calls of `receive`, and equals the slots in use plus the other counts of packets. | Which count a packet goes in, apart from `delivered` and a straggler's. |
 | Sends between towers | `forward_next` offers the earliest ready packet of the stay whose turn it is, as it's stored, or that stay's end marker once it's empty and both of its streams have ended. A send that succeeds takes just that packet, or closes that stay. One that fails puts the stay at the back of the line, and changes nothing else. | That every stay with something to send is in the line, that the failure reaches you, and that a whole series of sends carries each packet in order and then the marker. |
@@ -123,11 +142,12 @@ The proofs are about one tower, under any calls in any order. They cover the cal
 A tower forgets a phone with its last stay. So from one tower or visit to the next, the order depends on your passing the phone's last number to `wake`. The proofs about what's transmitted or forwarded are in proved.stet, and use callbacks that record each packet. Those about pushing out are there too. A failure of the radio's callback is only tested. The compiler also checks that `receive`, `receive_marker` and `advance` never allocate. In the calls that send, it checks only the steps that choose a packet and take it off its chain.
 
 That a move loses nothing given sound links, room and time, and all of the simulated network are only tested:
-- The chains are compared with lists, and a tower with a plain model under random calls, which include failed sends and other buffers' ids, with `push_out` on and off.
+- The chains are compared with lists, and a tower with a plain model under random calls, which include failed sends, changes of share and other buffers' ids, with `push_out` on and off.
 - The whole network runs random moves by several phones at once. Other tests plant repeated, late and mixed-up packets, to show that its phones notice them.
 - The reported interruptions are compared between random scripts and the same ones delayed or slowed down.
 - test/splice_times.stet times an end marker, a timeout, a canceled move, a finished move and a detach, with a million packets in each of the stay's chains. test/long_splices.stet cancels a million moves in a row. Both run with `push_out` on and off.
 - test/crowded_pool.stet pushes a million packets out of 100,000 sleeping phones' stays, and a million out of one long backlog.
+- test/many_shares.stet sets 100,000 phones' shares, and raises another's a million times, until it has the whole pool.
 - test/full_pool.stet moves 100,000 phones and two million packets, on a link where every third send fails.
 
 NOTES.md has the choices that were made where the spec is silent.
