@@ -123,23 +123,27 @@ An unreachable phone             500        48   196  906ms+ (sleep)
 With `push_out` on, the tower keeps its stays ranked, in 32 bytes for each. Any change to what an idle stay has takes about log2(`Limits.stays`) more steps, and so does a change of state, however long the backlog is. A packet that pushed another out took about 100 ns among 1,000 sleeping phones, and 500 to 800 ns among 100,000.
 
 ## What's proved, and what's tested
-The proofs are about one tower, under any calls in any order. They cover the calls that return or fail. That no call panics or loops forever is only tested, and indexes and sums are checked at run time.
+The proofs are about one tower, under any calls in any order. These things are only tested, whichever rule they touch:
+- **That each call puts a stay in the right state.** The proofs take the tower's word for whether a stay is asleep, awake or moving, where it's moving to, and whether the gateway has finished with it. They don't show that `sleep` stops delivery, that `begin_move` forwards to the address that you gave, or when a stay closes.
+- **That packets get through:** that one is accepted when there's room, is kept until it's sent, and does go out, with the phone, number and bytes that it came in with.
+- **That a call is quick, and never panics or loops forever.** Indexes and sums are checked at run time.
 
 | Rule | Proved | Only tested |
 |-|-|-|
-| Never twice or out of order | For as long as a phone has a stay at the tower, the numbers that `deliver_next` and `deliver_to` transmit to it keep rising, and are above any that it gave to a `wake` that succeeded. No other call changes its last number. | That a packet goes out with the phone, number and bytes that it came in with, that one which is ready does go out, and that `sleep` stops delivery. |
-| New traffic waits | An arriving stay holds until the old tower's marker for that stay or its deadline, unless `detach` or `cancel_arrival` closes it. Until then a new packet is held or dropped, and never made ready. The deadline is a whole timeout away when it's set, and doesn't move. | Which packet or signal starts the wait. |
-| And no longer | Held traffic always has a deadline. The marker ends the holding. So does `advance`, or any call that takes something out, once the deadline has come, and `next_deadline` is the soonest one. | That what was held is then delivered, the old tower's wait for the gateway's marker, and when a stay closes. |
-| Stragglers | A forwarded packet for an open stay is a straggler exactly when the holding is over, and holding never resumes. A straggler is counted, and isn't stored. | Packets for a stay that has closed, and the sum in `counts.lost()`. |
-| Shares | The chains of all of a phone's stays never hold more than `share_of(phone)` slots between them, and `slots_used_by` is their real number. `receive` loses no packet as over a share unless the phone's own is full. A packet that the phone is already known to have is dropped, and displaces no held one. | That a packet is accepted when there's room for it, and that `wake` frees the ones that the phone turns out to have. |
-| Setting a share | `set_share` is refused for just the three reasons above, in that order, and then changes nothing. Otherwise the phone has the new share, and no packet, count, deadline or other phone's share changes. A phone has a share exactly while it has an open stay. It starts as the one in the limits, and no other call changes it. | That it's quick. |
-| Pushing out | With the option on, while any idle stay has a packet, a packet for a stay that isn't idle is never dropped for a full pool, and displaces a held one only if its share is full. Only `receive` pushes a packet out, and only with the option on. It takes just one, from an idle stay, for a packet that had no room and is then accepted. If that's another stay, it loses its first packet, it's the fullest idle one (the lowest phone among equals), and the new packet's phone was within its share. All other stays keep their slots. | When a packet for an idle stay pushes one out, and whether that's its own or the fullest stay's. That a stay's first packet has its lowest number, and what `pushed_out` returns. That making room is quick. |
-| Nothing vanishes | Each slot is in just one chain, which is the vacant one or an open stay's. `counts.received` is the number of calls of `receive`, and equals the slots in use plus the other counts of packets. | Which count a packet goes in, apart from `delivered` and a straggler's. |
-| Sends between towers | `forward_next` offers the earliest ready packet of the stay whose turn it is, as it's stored, or that stay's end marker once it's empty and both of its streams have ended. A send that succeeds takes just that packet, or closes that stay. One that fails puts the stay at the back of the line, and changes nothing else. | That every stay with something to send is in the line, that the failure reaches you, and that a whole series of sends carries each packet in order and then the marker. |
+| Never twice or out of order | While a phone has a stay at the tower, each packet that it's sent has a higher number than the one before, and than any that was given to a `wake` that succeeded. | The order from one tower or visit to the next. A tower forgets a phone with its last stay, so this depends on your passing the phone's last number to `wake`. What happens if the radio's callback fails. |
+| New traffic waits | An arriving stay waits until the old tower's marker or its deadline, unless `detach` or `cancel_arrival` closes it. Until then, new packets are held or dropped. The deadline is a whole timeout away when it's set, and doesn't move. | Which packet or call sets the deadline. |
+| And no longer | Held packets always have a deadline, and `next_deadline` returns the soonest. The marker ends the wait. Once the deadline has come, so does `advance`, or any call that delivers or forwards. | |
+| Stragglers | A forwarded packet for an open stay is a straggler exactly when the wait is over, and a wait never starts again. A straggler is counted, and isn't stored. | Packets for a stay that has closed. |
+| Shares | A phone's stays never use more than `share_of(phone)` slots between them, and `slots_used_by` is the true number. `receive` loses no packet as over a share unless that phone's is full. It drops a packet that the phone is known to have, and takes no held one's slot for it. | That `wake` frees the packets that the phone turns out to have. |
+| Setting a share | `set_share` is refused for just the three reasons above, in that order, and then changes nothing. Otherwise the phone has the new share, and no packet, count, deadline or other phone's share changes. A phone has a share exactly while it has an open stay. It starts as the one in the limits, and no other call changes it. | |
+| Making room | With `push_out` on, and while any idle stay has a packet, a packet for a stay that isn't idle is never dropped for a full pool. It takes a held one's slot only if its phone's share is full. | When a packet for an idle stay pushes one out, and whether that's its own or the fullest stay's. |
+| Who gives way | Only `receive` pushes a packet out, and only with `push_out` on. It takes just one, from an idle stay, for a packet that had no room and is then accepted. If it takes another stay's, that's the first packet of the fullest idle stay (the lowest phone among equals), and the new packet's phone was within its share. The other stays lose nothing. | That a stay's first packet is its oldest, and what `pushed_out` returns. |
+| Nothing vanishes uncounted | Each slot is either free or belongs to one open stay. `counts.received` is the number of calls of `receive`, and equals the slots in use plus the other counts of packets. | Which count a packet goes in, apart from `delivered` and `stragglers`, and the sum in `counts.lost()`. |
+| Sends between towers | `forward_next` offers a stay's first ready packet, unchanged. It offers the end marker only if the stay is empty and isn't waiting for an earlier tower's marker. A send that succeeds takes just that packet, or closes that stay. One that fails only puts the stay's turn after the others'. | That the end marker also waits for the gateway's, or for its timeout. That forwarded packets are kept in case the move is canceled. That every stay gets its turn, that a failure reaches you, and that a series of sends carries every packet in order. |
 | Restarts | Every id that a buffer gives out has its start number. A call whose id has another one transmits nothing, and changes no stay beyond ending the waits that have run out. A packet with such an id is counted as a straggler. | What the other calls return for such an id. |
-| Splicing | A splice leaves the front chain's packets and then the back one's, in order and unchanged, and changes at most one slot. | That it takes constant time. |
+| Splicing | Joining two chains of packets keeps them in order and unchanged, and writes to at most one slot. | That it takes constant time. |
 
-A tower forgets a phone with its last stay. So from one tower or visit to the next, the order depends on your passing the phone's last number to `wake`. The proofs about what's transmitted or forwarded are in proved.stet, and use callbacks that record each packet. Those about pushing out are there too. A failure of the radio's callback is only tested. The compiler also checks that `receive`, `receive_marker` and `advance` never allocate. In the calls that send, it checks only the steps that choose a packet and take it off its chain.
+The compiler also checks that `receive`, `receive_marker` and `advance` never allocate. In the calls that send, it checks that only for choosing a packet and taking it off its chain. The claims are beside the code, and in proved.stet.
 
 That a move loses nothing given sound links, room and time, and all of the simulated network are only tested:
 - The chains are compared with lists, and a tower with a plain model under random calls, which include failed sends, changes of share and other buffers' ids, with `push_out` on and off.
