@@ -242,6 +242,7 @@ pub type Buffer {
   claim every pub method except [
     advance,
     finish_move,
+    finish_arrival,
     receive,
     receive_marker,
     deliver_next,
@@ -395,6 +396,10 @@ pub fn Buffer.finish_move(edit self, id: StayId, now: MonotonicTime) fails Refus
     :closed | :asleep | :awake => fail :not_moving
   }
 }
+
+// Takes the news that the gateway has switched to an arriving stay. The tower makes no use of it
+// yet.
+pub fn Buffer.finish_arrival(edit self, _id: StayId, now: MonotonicTime) { @advance(now) }
 
 // Calls off a move at the old tower, and splices what it had forwarded back in front of the rest.
 // The phone is then asleep here, so call wake when it's back, or begin_move to send it somewhere
