@@ -264,6 +264,9 @@ pub type Buffer {
     }
   }
 
+  // No call gives the old tower's marker more time.
+  claim every pub method { @has_prolonged_no_wait(old self) }
+
   // While a phone has a stay here, only waking or a delivery changes its last number, and they only
   // raise it.
   claim every pub method except [wake, deliver_next, deliver_to] {
@@ -399,7 +402,28 @@ pub fn Buffer.finish_move(edit self, id: StayId, now: MonotonicTime) fails Refus
 
 // Takes the news that the gateway has switched to an arriving stay. The tower makes no use of it
 // yet.
-pub fn Buffer.finish_arrival(edit self, _id: StayId, now: MonotonicTime) { @advance(now) }
+pub fn Buffer.finish_arrival(edit self, id: StayId, now: MonotonicTime) {
+  spec before = (old self).advanced_to(now)
+
+  // A wait that had no deadline gets one. For any other stay, only time passes.
+  claim if before.is_waiting(id) and before.stays[id.index].deadline is none {
+    @is_waiting(id) and @stays[id.index].deadline == (old self).timeout_from(now)
+  } else {
+    @has_state_of(before)
+  }
+
+  // Telling moves no deadline, whichever marker it's for.
+  claim every index, earlier in before.stays {
+    earlier.deadline is none or @stays[index].deadline == earlier.deadline
+  }
+
+  claim @counts == before.counts
+  claim @keeps_holding(old self, id.index) and @keeps_held_slots(old self, id.index)
+  claim every other in 0..@stays.size { other == id.index or @leaves_hold_alone(old self, other) }
+  claim @now == max(old @now, now)
+
+  @advance(now)
+}
 
 // Calls off a move at the old tower, and splices what it had forwarded back in front of the rest.
 // The phone is then asleep here, so call wake when it's back, or begin_move to send it somewhere
@@ -1234,6 +1258,31 @@ internal spec fn Buffer.is_current(self, id: StayId) -> Bool {
   id.start_number == @start_number
     and @is_open(id.index)
     and @stays[id.index].generation == id.generation
+}
+
+// Whether the stay is open, and is waiting for the old tower's marker.
+internal spec fn Buffer.is_waiting(self, id: StayId) -> Bool {
+  @is_current(id) and @stays[id.index].is_holding
+}
+
+// Whether that wait is over, or will have run out by this time.
+internal spec fn Buffer.ends_wait_by(self, id: StayId, time: MonotonicTime) -> Bool {
+  not @is_waiting(id) or @stays[id.index].is_overdue(time)
+}
+
+// One timeout after a call that gives this time.
+internal spec fn Buffer.timeout_from(self, now: MonotonicTime) -> MonotonicTime {
+  max(@now, now) + @limits.marker_timeout
+}
+
+// Whether each stay that's still holding has the deadline that it had, if it had one.
+internal spec fn Buffer.has_prolonged_no_wait(self, before: Buffer) -> Bool {
+  @stays.size == before.stays.size and every index, stay in @stays {
+    earlier = before.stays[index]
+    if earlier.is_open() and stay.is_open() and stay.is_holding {
+      earlier.is_holding and (earlier.deadline is none or stay.deadline == earlier.deadline)
+    }
+  }
 }
 
 // Whether the stay's phone is known to have this packet or a later one.

@@ -115,6 +115,7 @@ pub type Call =
   | wake(StayId, Sequence?)
   | begin_move(StayId, Address)
   | finish_move(StayId, MonotonicTime)
+  | finish_arrival(StayId, MonotonicTime)
   | cancel_move(StayId)
   | cancel_arrival(StayId)
   | set_share(u64, u32)
@@ -131,7 +132,7 @@ spec fn Call.address(self) -> (StayId, MonotonicTime?)? {
     :detach(id) | :sleep(id) | :wake(id, _) => (id, none)
     :begin_move(id, _) | :cancel_move(id) | :cancel_arrival(id) => (id, none)
     :receive(id, _, _, _, now) | :receive_marker(id, _, now) => (id, now)
-    :finish_move(id, now) | :deliver_to(id, now) => (id, now)
+    :finish_move(id, now) | :finish_arrival(id, now) | :deliver_to(id, now) => (id, now)
     :attach(_) | :prepare_arrival(_) | :set_share(_, _) => none
     :advance(_) | :deliver_next(_) | :forward_next(_, _) => none
   }
@@ -185,6 +186,31 @@ pub fn arrive_and_listen(
   listen(edit tower, phone, calls)
 }
 
+// Tells the tower that the gateway has switched to a stay, makes any calls at all for as long as
+// that stay is open, and then lets a later time come.
+pub fn tell_and_wait(
+  edit tower: Buffer,
+  id: StayId,
+  now: MonotonicTime,
+  calls: [Call],
+  later: MonotonicTime,
+) {
+  spec limit = (old tower).timeout_from(now)
+
+  // The stay waits at most one timeout more for the old tower's marker.
+  claim if later >= limit { not tower.is_waiting(id) }
+
+  tower.finish_arrival(id, now)
+  for call in calls {
+    invariant tower.ends_wait_by(id, limit)
+
+    if tower.backlog(id) is none { break }
+    _ = make(edit tower, call) catch _ { none }
+  }
+
+  tower.advance(later)
+}
+
 // Returns the packet that the call transmitted, if there was one.
 fn make(edit tower: Buffer, call: Call) -> Heard? fails Refusal {
   claim every phone: u64 {
@@ -199,6 +225,8 @@ fn make(edit tower: Buffer, call: Call) -> Heard? fails Refusal {
       and last < packet.sequence
       and tower.last_received(packet.phone) == packet.sequence
   }
+
+  claim tower.has_prolonged_no_wait(old tower)
 
   // A call that's addressed to a buffer with another start number transmits nothing, and changes no
   // stay. Time still passes.
@@ -217,6 +245,7 @@ fn make(edit tower: Buffer, call: Call) -> Heard? fails Refusal {
     :wake(id, last) => tower.wake(id, last)
     :begin_move(id, to) => tower.begin_move(id, to)
     :finish_move(id, now) => tower.finish_move(id, now)
+    :finish_arrival(id, now) => tower.finish_arrival(id, now)
     :cancel_move(id) => tower.cancel_move(id)
     :cancel_arrival(id) => tower.cancel_arrival(id)
     :set_share(phone, share) => tower.set_share(phone, share)

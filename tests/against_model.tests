@@ -38,7 +38,7 @@ fn Pair.add_foreign_twin(edit self, n: Int, bit: Int) {
 
 fn Pair.obey(edit self, n: Int, command: Command) -> Refusal? {
   // The calls that take the time have to notice a timeout for themselves.
-  if command is not :finish_move { @tower.advance(at(@now)) }
+  if command is not :finish_move | :finish_arrival { @tower.advance(at(@now)) }
   id = @stays[n]
   {
     match command {
@@ -46,6 +46,7 @@ fn Pair.obey(edit self, n: Int, command: Command) -> Refusal? {
       :wake(last) => @tower.wake(id, last.map(sequence => Int(sequence)))
       :begin_move => @tower.begin_move(id, Address { tower: u32(n), stay: id })
       :finish_move => @tower.finish_move(id, at(@now))
+      :finish_arrival => @tower.finish_arrival(id, at(@now))
       :cancel_move => @tower.cancel_move(id)
       :cancel_arrival => @tower.cancel_arrival(id)
       :detach => @tower.detach(id)
@@ -146,12 +147,13 @@ fn Pair.take_step(edit self, edit rng: random.Rng, step: Int) {
         :sleep,
         :begin_move,
         :finish_move,
+        :finish_arrival,
         :cancel_move,
         :cancel_arrival,
         :detach,
       ]
 
-      weights = [4.0, 2.0, @crowd.sleep_weight, 3.0, 2.0, 2.0, 0.5, 0.5]
+      weights = [4.0, 2.0, @crowd.sleep_weight, 3.0, 2.0, 2.0, 2.0, 0.5, 0.5]
       command = commands[rng.weighted(weights) else panic("there are weights")]
       expect @obey(n, command) == @model.obey(n, command)
     }

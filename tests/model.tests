@@ -116,6 +116,7 @@ pub type Command =
   | wake(u8?)
   | begin_move
   | finish_move
+  | finish_arrival
   | cancel_move
   | cancel_arrival
   | detach
@@ -123,7 +124,7 @@ pub type Command =
 pub fn Model.obey(edit self, n: Int, command: Command) -> Refusal? {
   edit visit = @visits[n]
   if not visit.is_open {
-    return if command is :finish_move { none } else { :unknown_stay }
+    return if command is :finish_move | :finish_arrival { none } else { :unknown_stay }
   }
 
   if command is :sleep | :wake(_) | :begin_move and visit.is_moving { return :moving }
@@ -143,6 +144,7 @@ pub fn Model.obey(edit self, n: Int, command: Command) -> Refusal? {
       @switch(n)
       @begin_wait(n)
     }
+    :finish_arrival => if visit.awaits_old_tower { @begin_wait(n) }
     :cancel_move => {
       if visit.has_switched { return :too_late }
       visit.is_moving = false
