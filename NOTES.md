@@ -18,6 +18,7 @@
 12. Making room doesn't go through all of the stays or along a backlog, and doesn't allocate.
 13. Setting a share never drops or reorders a packet, and changes no count, no deadline and no other phone's share.
 14. A refused call to set a share changes nothing.
+15. Once a tower is told that the gateway has switched to a stay, that stay waits at most one timeout more for the old tower's marker. Telling never moves a deadline.
 
 ## Other rules
 - When there's no room and nothing is pushed out, the packet that's arriving is dropped. The exception is a forwarded packet, which takes the slot of its stay's oldest held one, so that new traffic can't shut out the backlog.
@@ -30,7 +31,7 @@
 - A packet that was overtaken on its link is dropped, and isn't sorted back into place.
 - The gateway may start a phone's numbers over once its last stay at the tower has closed. If it does so sooner, the packets are dropped until they pass the old number.
 - A packet that the phone is known to have is dropped as it comes in, and `wake` frees any that were ready in its stay. They count as `already_received`, and not as lost.
-- The end marker's timeout starts with the first new packet to reach the new tower, and forwarded packets don't extend it. So a backlog that takes longer than that to cross loses its tail as stragglers. And if a marker is lost just before a second move, the middle tower may release its packets too late for the third.
+- The end marker's timeout starts with the first new packet to reach the new tower, or with `finish_arrival` if that's sooner, and forwarded packets don't extend it. So a backlog that takes longer than that to cross loses its tail as stragglers. And if a marker is lost just before a second move, the middle tower may release its packets too late for the third.
 - A tower that the phone has left waits the same timeout for the gateway's end marker, and then sends its own anyway. If it's still waiting for an earlier tower's marker, that wait comes first, and starts no later than the news that the phone has left.
 - The old tower keeps what it has forwarded until the gateway switches, and those packets count toward the phone's share. After the switch a move can't be canceled, and going back is a second move.
 - A wait runs out at its deadline exactly, so a forwarded packet that comes at that instant is a straggler.

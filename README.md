@@ -25,6 +25,7 @@ fn main() {
 
   // The gateway switches. Packet 1 gets to the south first, and is held.
   south.receive(at_south, :direct, 1, "new", now)
+  south.finish_arrival(at_south, now)
   north.finish_move(at_north, now)
   north.receive_marker(at_north, :direct, now)
 
@@ -43,7 +44,7 @@ fn main() {
 |-|-|-|
 | A move begins | `begin_move`, with the new stay's address | `prepare_arrival`, first |
 | The phone arrives | | `wake`, with the last packet that the phone got |
-| The gateway has switched | `finish_move` | |
+| The gateway has switched | `finish_move` | `finish_arrival` |
 | The move is canceled before that | `cancel_move`, then `wake` | `cancel_arrival`, once `cancel_move` has succeeded |
 | The phone moves on before the marker has come | | `begin_move`, as for any move |
 
@@ -56,6 +57,14 @@ fn main() {
 - The gateway has to number each phone's packets in rising order, without wrapping. Widen a 16- or 32-bit number before you pass it in.
 - **It's up to you to give each new `Buffer` a different start number.** It can be any `u64`, such as a count of restarts or a random draw. If a tower restarts with the same one, a packet for its old buffer may reach the wrong phone.
 - A stay's id includes the start number, so put the whole id on its packets. Every call treats an id with another start number as that of a closed stay, except that a packet for it is always a straggler, and never counts as canceled.
+
+## Telling the new tower of the switch
+The new tower can't know by itself that the gateway has switched, until a new packet comes. So call `finish_arrival(id, now)` as soon as you know, when you call `finish_move` at the old tower.
+
+- If the stay is waiting for the old tower's end marker and has no deadline, its timeout starts then, just as if a first new packet had come. The phone may be asleep, awake or moving on. From then on, `cancel_arrival` is refused as `too_late`.
+- It never moves a deadline, so it's safe to repeat. For any other stay, even a closed one, it only advances the clock.
+- **Don't tell before the gateway has switched.** Whatever is forwarded after the timeout is a straggler.
+- **Telling is optional, but without it a wait may never end.** If the marker is lost and no new packet comes, the stay has no deadline. A sleeping phone's backlog then keeps its slots even with `push_out` on, and can shut every other phone out of the pool.
 
 ## A phone's own share
 A phone starts with the share in the limits. To give a stream more, or a meter less, set its own by the phone's number:
@@ -93,7 +102,7 @@ A stay is *idle* while its phone is asleep there, it isn't waiting for the old t
 **It has a cost for a phone that's only napping,** since a tower can't tell that from one that's unreachable. A packet that was `queued` may now be lost before the phone wakes. After a nap that outlasts its share, the phone gets its newest packets, with a gap before them. And while the pool is full, even a short nap can cost it packets, though it's well within its share. Stays that aren't idle can take every one, including a packet that announces a call, but another idle stay never takes its last.
 
 ## The simulated network
-`network.run` plays a script of sleeps, moves, cancellations and lost markers against real buffers, on links that can delay, lose, repeat and reorder. The towers take their limits from the scenario, including `push_out`. It reports each interruption's length, to the millisecond, and how many packets each phone got, in `received_by_phone`.
+`network.run` plays a script of sleeps, moves, cancellations and lost markers against real buffers, on links that can delay, lose, repeat and reorder. The towers take their limits from the scenario, including `push_out`, and the simulation never calls `finish_arrival`. It reports each interruption's length, to the millisecond, and how many packets each phone got, in `received_by_phone`.
 
 ```stet
 import mobile/handover/network { Event, Scenario }
@@ -131,8 +140,9 @@ The proofs are about one tower, under any calls in any order. These things are o
 | Rule | Proved | Only tested |
 |-|-|-|
 | Never twice or out of order | While a phone has a stay at the tower, each packet that it's sent has a higher number than the one before, and than any that was given to a `wake` that succeeded. | The order from one tower or visit to the next. A tower forgets a phone with its last stay, so this depends on your passing the phone's last number to `wake`. What happens if the radio's callback fails. |
-| New traffic waits | An arriving stay waits until the old tower's marker or its deadline, unless `detach` or `cancel_arrival` closes it. Until then, new packets are held or dropped. The deadline is a whole timeout away when it's set, and doesn't move. | Which packet or call sets the deadline. |
+| New traffic waits | An arriving stay waits until the old tower's marker or its deadline, unless `detach` or `cancel_arrival` closes it. Until then, new packets are held or dropped. The deadline is a whole timeout away when it's set, and doesn't move. | Which packet or call sets the deadline, apart from `finish_arrival`. |
 | And no longer | Held packets always have a deadline, and `next_deadline` returns the soonest. The marker ends the wait. Once the deadline has come, so does `advance`, or any call that delivers or forwards. | |
+| Telling of the switch | After `finish_arrival`, the stay waits at most one timeout more for the old tower's marker, whatever calls follow. The call moves no deadline. Unless the stay was waiting with no deadline, it does just what `advance` does. | That `cancel_arrival` is then refused. |
 | Stragglers | A forwarded packet for an open stay is a straggler exactly when the wait is over, and a wait never starts again. A straggler is counted, and isn't stored. | Packets for a stay that has closed. |
 | Shares | A phone's stays never use more than `share_of(phone)` slots between them, and `slots_used_by` is the true number. `receive` loses no packet as over a share unless that phone's is full. It drops a packet that the phone is known to have, and takes no held one's slot for it. | That `wake` frees the packets that the phone turns out to have. |
 | Setting a share | `set_share` is refused for just the three reasons above, in that order, and then changes nothing. Otherwise the phone has the new share, and no packet, count, deadline or other phone's share changes. A phone has a share exactly while it has an open stay. It starts as the one in the limits, and no other call changes it. | |

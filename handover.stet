@@ -252,7 +252,14 @@ pub type Buffer {
 
   // A stay goes on holding until its deadline. The calls that are left out claim the same of every
   // stay but the one that they're given, and say what they do to that one.
-  claim every pub method except [receive, receive_marker, finish_move, detach, cancel_arrival] {
+  claim every pub method except [
+    receive,
+    receive_marker,
+    finish_move,
+    finish_arrival,
+    detach,
+    cancel_arrival,
+  ] {
     every index in 0..@stays.size { @leaves_hold_alone(old self, index) }
   }
 
@@ -324,7 +331,7 @@ pub fn Buffer.attach(edit self, phone: u64) -> StayId fails Refusal {
 
 // Opens a stay for a phone that's about to move here. Give the id to its old tower, and call wake
 // when the phone arrives. New traffic is held until the old tower's end marker comes, or until the
-// timeout has passed since the first new packet.
+// timeout has passed since finish_arrival or the first new packet, whichever came first.
 pub fn Buffer.prepare_arrival(edit self, phone: u64) -> StayId fails Refusal {
   claim if succeeds {
     @is_stay_of(result, phone)
@@ -400,8 +407,10 @@ pub fn Buffer.finish_move(edit self, id: StayId, now: MonotonicTime) fails Refus
   }
 }
 
-// Takes the news that the gateway has switched to an arriving stay. The tower makes no use of it
-// yet.
+// Records that the gateway has switched to an arriving stay. If it's waiting for the old tower's
+// end marker, its timeout starts now, unless it has already. Without this call, a stay whose marker
+// is lost may wait for as long as no new packet comes. Any other stay, even a closed one, is no
+// error.
 pub fn Buffer.finish_arrival(edit self, id: StayId, now: MonotonicTime) {
   spec before = (old self).advanced_to(now)
 
@@ -423,6 +432,8 @@ pub fn Buffer.finish_arrival(edit self, id: StayId, now: MonotonicTime) {
   claim @now == max(old @now, now)
 
   @advance(now)
+  index = @find(id) else return
+  if @stays[index].is_holding { @start_timer(index) }
 }
 
 // Calls off a move at the old tower, and splices what it had forwarded back in front of the rest.

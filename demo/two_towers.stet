@@ -18,6 +18,7 @@ fn main() {
 
   // The gateway switches. Packet 1 gets to the south first, and is held.
   south.receive(at_south, :direct, 1, "new", now)
+  south.finish_arrival(at_south, now)
   north.finish_move(at_north, now)
   north.receive_marker(at_north, :direct, now)
 

@@ -29,6 +29,14 @@ test "a packet counts as delivered even if the radio fails, and the rest still f
   expect drain(edit tower) == [1] and tower.counts.delivered == 2 and tower.counts.lost() == 0
 }
 
+test "unless the tower is told of the switch, a lost marker's wait may never end" {
+  var tower = new_tower()
+  stay = tower.prepare_arrival(ann)
+  send(edit tower, stay, [0], :forwarded)
+  expect send(edit tower, stay, [1], :forwarded, ms: 24h.ms()) == [:queued]
+  expect tower.next_deadline() is none
+}
+
 test "until new traffic comes, only the old tower knows that it's too late to cancel" {
   var a = new_tower(), b = new_tower()
   at_a = a.attach(ann)
