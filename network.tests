@@ -1,8 +1,10 @@
+fn scenario_of(script: [(Int, Action)]) -> Scenario {
+  Scenario { events: script.map(((ms, action)) => Event { at: ms * 1ms, action }) }
+}
+
 // With the defaults, a packet leaves the gateway every 2 ms and reaches its tower 5 ms later. So
 // the last one before an event at 100 ms is heard at 99 ms.
-fn report_for(script: [(Int, Action)]) -> Report {
-  run(Scenario { events: script.map(((ms, action)) => Event { at: ms * 1ms, action }) })
-}
+fn report_for(script: [(Int, Action)]) -> Report { run(scenario_of(script)) }
 
 fn Report.summary(self) -> List<(Cause, Int, Int)> {
   @interruptions.map(gap => (gap.cause, gap.began.ms(), gap.length.ms()))
@@ -68,6 +70,30 @@ test "a phone that dozes off again, partway through its backlog, is interrupted 
   expect report.still_buffered == 212
   expect report.summary() == [(:sleep, 499, 1501), (:sleep, 2004, 0)]
   expect not report.interruptions[1].has_ended
+}
+
+test "a nap that delays the first packet by more than the tolerance is an interruption" {
+  wakes_at = each(900, 11, 10)
+  nap = scenario_of([(0, :sleep), (wakes_at, :wake)])
+  report = run(Scenario { ..nap, packet_interval: 1s, duration: 10s })
+  expect report.summary() == match wakes_at {
+    900 => [(:sleep, 5, 895)]
+    11 => [(:sleep, 5, 6)]
+    else => []
+  }
+}
+
+test "so is a move that delays the first packet, even if it's canceled" {
+  move = scenario_of([(0, :move_to(1))])
+  expect run(Scenario { ..move, packet_interval: 20ms }).summary() == [(:move, 5, 25)]
+  canceled = scenario_of([(0, :move_to(1)), (20, :cancel_move)])
+  expect run(Scenario { ..canceled, packet_interval: 20ms }).summary() == [(:canceled_move, 5, 15)]
+}
+
+// The last eight phones wait 7 ms for their first packet.
+test "phones that share a radio aren't interrupted because they can't all be first" {
+  report = run(Scenario { events: [], phones: 64, towers: 1, packet_interval: 20ms })
+  expect report.is_lossless() and report.summary() == []
 }
 
 test "the report gives what each phone received, at whichever towers" {
