@@ -2,7 +2,7 @@
 
 import handover { Limits }
 import random
-import ../network { Action, Event, Interruption, Link, Scenario }
+import ../network { Action, Cause, Event, Interruption, Link, Scenario }
 
 // Up to 12 of these actions, some of which come after the traffic has stopped.
 fn random_scenario(seed: u64, actions: [Action]) -> Scenario {
@@ -54,6 +54,26 @@ test "naps cost the same, however far away the gateway is" (seed: u64) {
 
   expect network.run(far).interruptions
     == network.run(near).interruptions.map(gap => Interruption { ..gap, began: gap.began + extra })
+}
+
+// Moves the script so that it begins just as this packet reaches the tower, with as much traffic
+// still to come. Returns each interruption's cause, and how long after that it ended.
+fn interruptions_from(packet: Int, scenario: Scenario) -> List<(Cause, Duration)> {
+  lead_in = scenario.packet_interval * packet
+  start = lead_in + scenario.gateway_link.delay
+  earliest = scenario.events.map(event => event.at).min() else 0s
+  events = scenario.events.map(event => Event { ..event, at: event.at - earliest + start })
+  report = network.run(Scenario { ..scenario, events, duration: lead_in + scenario.duration })
+  report.interruptions.map(gap => (gap.cause, gap.began + gap.length - start))
+}
+
+test "delaying a phone's first packet interrupts it just as delaying a later one does" (seed: u64) {
+  scenario = Scenario {
+    ..random_scenario(seed, [:sleep, :wake, :move_to(1), :cancel_move]),
+    packet_interval: each(2ms, 20ms, 1s),
+  }
+
+  expect interruptions_from(0, scenario) == interruptions_from(3, scenario)
 }
 
 // A millisecond becomes more than a day, so this can't finish if any quiet time is stepped through.
