@@ -36,3 +36,4 @@
 - The old tower keeps what it has forwarded until the gateway switches, and those packets count toward the phone's share. After the switch a move can't be canceled, and going back is a second move.
 - A wait runs out at its deadline exactly, so a forwarded packet that comes at that instant is a straggler.
 - An interruption has one cause. If the phone set off for another tower while it was awake, that's the cause, even if it slept for most of the silence.
+- The silence before a phone's first packet begins when that packet was due at its tower. It's an interruption if it's longer than the tolerance alone, even if no packet ever comes. But one whose cause is `traffic` has to be longer than the packet interval plus the tolerance, like any later silence.

@@ -49,7 +49,8 @@ pub data Scenario {
   switch_time: Duration = 10ms,  // From a phone's arrival until the gateway sends to its new tower.
 
   // A silence is an interruption if it's more than this much longer than the packet interval, or if
-  // the run ends with packets still waiting for the phone.
+  // the run ends with packets still waiting for the phone. Before a phone's first packet, it only
+  // has to be longer than this, unless its cause is traffic.
   tolerance: Duration = 5ms,
   seed: u64 = 0,
 }
@@ -65,9 +66,11 @@ pub type Cause =
   | marker_wait  // The phone was on the air, but its next packet was held.
   | traffic      // None of those: packets were lost or slow, or the radio was busy.
 
-// It runs from the last packet that the phone got before it to the first one after it. One that
-// never ended is measured to when the traffic stops reaching the towers, which is the scenario's
-// duration plus the gateway link's delay. If it began after that, its length is 0.
+// It runs from the last packet that the phone got before it to the first one after it. If the phone
+// has had none, it runs from when its first was due, which is after the gateway link's delay.
+//
+// One that never ended is measured to when the traffic stops reaching the towers, which is the
+// scenario's duration plus that delay. If it began after that, its length is 0.
 pub data Interruption {
   phone: u32,
   cause: Cause,
@@ -366,7 +369,6 @@ fn Phone.hear(edit self, packet: Delivery, now: Duration, scenario: Scenario, ed
   number = u32(packet.phone)
   is_stale = @last_received is some(last) and packet.sequence <= last
   if is_stale or packet.payload != payload_for(number, packet.sequence) { report.faults += 1 }
-  @received += 1
 
   was_held = @held.swap_remove(packet.sequence)
   cause = @outage.take() else if was_held { Cause.marker_wait } else { Cause.traffic }
@@ -378,12 +380,16 @@ fn Phone.hear(edit self, packet: Delivery, now: Duration, scenario: Scenario, ed
     has_ended: true,
   }
 
-  if is_noticeable(silence, scenario) { report.interruptions.push(silence) }
+  if @notices(silence, scenario) { report.interruptions.push(silence) }
+  @received += 1
   @silent_since = now
   if not is_stale { @last_received = packet.sequence }
 }
 
-fn is_noticeable(silence: Interruption, scenario: Scenario) -> Bool {
+fn Phone.notices(self, silence: Interruption, scenario: Scenario) -> Bool {
+  // The first silence begins when a packet is due, so all of it is delay. But phones that share a
+  // radio can't all be first.
+  if @received == 0 and silence.cause is not :traffic { return silence.length > scenario.tolerance }
   silence.length > scenario.packet_interval + scenario.tolerance
 }
 
@@ -400,7 +406,7 @@ fn Network.finish(take self) -> Report {
     }
 
     is_waiting = @towers[phone.stay.tower].slots_used_by(silence.phone) > 0
-    if is_waiting or is_noticeable(silence, @scenario) { report.interruptions.push(silence) }
+    if is_waiting or phone.notices(silence, @scenario) { report.interruptions.push(silence) }
   }
 
   report.interruptions.sort_by(interruption => interruption.began)
