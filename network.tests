@@ -72,6 +72,30 @@ test "a phone that dozes off again, partway through its backlog, is interrupted 
   expect not report.interruptions[1].has_ended
 }
 
+test "a phone that was shut out while awake isn't said to have slept because it does later" {
+  var events = List.filled_by(4, phone => Event { at: 0s, action: :sleep, phone: u32(phone) })
+  events.push(Event { at: each(60s, 10_005ms), action: :sleep, phone: 4 })
+  report = run(Scenario { events, phones: 5, towers: 1, duration: 10s })
+  expect report.interruptions.filter(gap => gap.phone == 4)
+    == [Interruption { phone: 4, cause: :traffic, began: 513ms, length: 9492ms, has_ended: false }]
+}
+
+// The phone gets nothing, so its one interruption is measured from 5 to 1,005 ms.
+fn cause_on_dead_link(script: [(Int, Action)]) -> Cause {
+  report = run(Scenario { ..scenario_of(script), gateway_link: Link { delay: 5ms, loss: 1.0 } })
+  expect report.interruptions.map(gap => (gap.began, gap.length, gap.has_ended))
+    == [(5ms, 1s, false)]
+  report.interruptions[0].cause
+}
+
+test "with nothing waiting, only what happened before the measured end counts toward the cause" {
+  expect cause_on_dead_link([(60_000, :move_to(1))]) == :traffic
+  expect cause_on_dead_link([(1005, :move_to(1))]) == :traffic
+  expect cause_on_dead_link([(1004, :move_to(1))]) == :move
+  expect cause_on_dead_link([(1004, :move_to(1)), (1005, :cancel_move)]) == :move
+  expect cause_on_dead_link([(500, :sleep), (2000, :wake), (3000, :move_to(1))]) == :sleep
+}
+
 test "a nap that delays the first packet by more than the tolerance is an interruption" {
   wakes_at = each(900, 11, 10)
   nap = scenario_of([(0, :sleep), (wakes_at, :wake)])
