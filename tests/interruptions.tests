@@ -4,6 +4,15 @@ import handover { Limits }
 import random
 import ../network { Action, Cause, Event, Interruption, Link, Scenario }
 
+const all_actions: List<Action> = [
+  :sleep,
+  :wake,
+  :move_to(1),
+  :cancel_move,
+  :lose_marker(:direct),
+  :lose_marker(:forwarded),
+]
+
 // Up to 12 of these actions, some of which come after the traffic has stopped.
 fn random_scenario(seed: u64, actions: [Action]) -> Scenario {
   var rng = random.new(seed)
@@ -76,21 +85,34 @@ test "delaying a phone's first packet interrupts it just as delaying a later one
   expect interruptions_from(0, scenario) == interruptions_from(3, scenario)
 }
 
+test "once nothing more can reach a phone, nothing that it does changes its interruptions" (
+  seed: u64,
+  later_seed: u64,
+) {
+  var scenario = Scenario {
+    ..random_scenario(seed, all_actions),
+    gateway_link: Link { delay: 5ms, loss: each(0.0, 0.8, 1.0) },
+    packet_interval: each(2ms, 1s),
+    seed,
+  }
+
+  // The phone ends up awake, and so has had all that it will get long before an hour has passed.
+  scenario.events.push(Event { at: 150ms, action: :wake })
+  expected = network.run(scenario).interruptions
+  for event in random_scenario(later_seed, all_actions).events {
+    scenario.events.push(Event { ..event, at: event.at + 1h })
+  }
+
+  expect network.run(scenario).interruptions == expected
+}
+
 // A millisecond becomes more than a day, so this can't finish if any quiet time is stepped through.
 test "slowing everything down gives the same report, slowed down, for the same work" (seed: u64) {
   factor = 100_000_000
-  actions: List<Action> = [
-    :sleep,
-    :wake,
-    :move_to(1),
-    :cancel_move,
-    :lose_marker(:direct),
-    :lose_marker(:forwarded),
-  ]
 
   // These rates are per millisecond and can't be slowed, so they're too high to matter.
   quick = Scenario {
-    ..random_scenario(seed, actions),
+    ..random_scenario(seed, all_actions),
     radio_packets_per_ms: 1000,
     forwarded_packets_per_ms: 1000,
   }
