@@ -134,8 +134,9 @@ type Phone {
   received: Int = 0,
   last_received: Int? = none,
   silent_since: Duration,
-  outage: Cause? = none,   // Why it has been off the air since its last packet.
-  held: Set<Int> = Set(),  // Its packets that a tower has held.
+  outage: Cause? = none,             // Why it has been off the air since its last packet.
+  outage_in_traffic: Cause? = none,  // The same, leaving out what it did once the traffic was over.
+  held: Set<Int> = Set(),            // Its packets that a tower has held.
 }
 
 type Packet { to: Address, route: Route, phone: u32, sequence: Int, payload: List<u8> }
@@ -183,6 +184,8 @@ fn start_of_run() -> MonotonicTime { MonotonicTime.distant_past() }
 
 fn Network.clock(self) -> MonotonicTime { start_of_run() + @now }
 
+fn Network.end_of_traffic(self) -> Duration { @scenario.duration + @scenario.gateway_link.delay }
+
 fn Network.act(edit self, number: u32, action: Action) fails Refusal {
   edit phone = @phones[number]
   match action {
@@ -203,6 +206,7 @@ fn Network.act(edit self, number: u32, action: Action) fails Refusal {
     :lose_marker(route) => phone.markers_to_lose.push(route)
   }
 
+  if @now < @end_of_traffic() { @phones[number].outage_in_traffic = @phones[number].outage }
   @tell_tower(number)
 }
 
@@ -383,6 +387,7 @@ fn Phone.hear(edit self, packet: Delivery, now: Duration, scenario: Scenario, ed
   if @notices(silence, scenario) { report.interruptions.push(silence) }
   @received += 1
   @silent_since = now
+  @outage_in_traffic = none
   if not is_stale { @last_received = packet.sequence }
 }
 
@@ -394,18 +399,20 @@ fn Phone.notices(self, silence: Interruption, scenario: Scenario) -> Bool {
 }
 
 fn Network.finish(take self) -> Report {
+  end_of_traffic = @end_of_traffic()
   var report = take @report
-  end_of_traffic = @scenario.duration + @scenario.gateway_link.delay
   for number, phone in @phones {
+    // What the phone did once the traffic was over only matters if that left packets waiting.
+    is_waiting = @towers[phone.stay.tower].slots_used_by(u64(number)) > 0
+    outage = if is_waiting { phone.outage } else { phone.outage_in_traffic }
     silence = Interruption {
       phone: u32(number),
-      cause: phone.outage else :traffic,
+      cause: outage else :traffic,
       began: phone.silent_since,
       length: max(end_of_traffic - phone.silent_since, 0s),
       has_ended: false,
     }
 
-    is_waiting = @towers[phone.stay.tower].slots_used_by(silence.phone) > 0
     if is_waiting or phone.notices(silence, @scenario) { report.interruptions.push(silence) }
   }
 

@@ -80,6 +80,14 @@ test "a phone that was shut out while awake isn't said to have slept because it 
     == [Interruption { phone: 4, cause: :traffic, began: 513ms, length: 9492ms, has_ended: false }]
 }
 
+test "nor because it napped before its last packet" {
+  var events = List.filled_by(5, phone => Event { at: 0s, action: :sleep, phone: u32(phone) })
+  events.push(Event { at: 100ms, action: :wake, phone: 4 })
+  report = run(Scenario { events, phones: 5, towers: 1 })
+  gaps = report.interruptions.filter(gap => gap.phone == 4)
+  expect gaps.map(gap => (gap.cause, gap.has_ended)) == [(:sleep, true), (:traffic, false)]
+}
+
 // The phone gets nothing, so its one interruption is measured from 5 to 1,005 ms.
 fn cause_on_dead_link(script: [(Int, Action)]) -> Cause {
   report = run(Scenario { ..scenario_of(script), gateway_link: Link { delay: 5ms, loss: 1.0 } })
