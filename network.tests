@@ -37,6 +37,22 @@ test "a lost marker adds a wait, which ends at the timeout" {
   expect report.is_lossless() and report.summary() == [(:move, 99, 31), (:marker_wait, 155, 92)]
 }
 
+test "a busy radio isn't a wait for a marker, though the packets were once held" {
+  var events: List<Event> = [Event { at: 100ms, action: :move_to(1) }]
+  for phone in 0..u32(16) {
+    events.push(Event { at: 0s, action: :sleep, phone })
+    events.push(Event { at: 400ms, action: :wake, phone })
+  }
+
+  report = run(Scenario { events, phones: 16, towers: 2, radio_packets_per_ms: 1, duration: 200ms })
+  expect report.interruptions.size == 907
+  expect report.interruptions.count(gap => gap.cause is :marker_wait) == 0
+  for began in [1030ms, 1039ms, 1048ms, 1057ms] {
+    gap = Interruption { phone: 0, cause: :traffic, began, length: 9ms, has_ended: true }
+    expect report.interruptions.has(gap)
+  }
+}
+
 test "a canceled move costs only the time that the phone was away" {
   report = report_for([(100, :move_to(1)), (120, :cancel_move)])
   expect report.is_lossless() and report.summary() == [(:canceled_move, 99, 21)]
