@@ -1,3 +1,5 @@
+import random
+
 fn scenario_of(script: [(Int, Action)]) -> Scenario {
   Scenario { events: script.map(((ms, action)) => Event { at: ms * 1ms, action }) }
 }
@@ -224,4 +226,90 @@ test "another packet's payload, or another phone's, shows in the report as a fau
   network.towers[0].receive(network.phones[0].stay.stay, :direct, 0, payload, start_of_run())
   report = network.play_out()
   expect report.sent == 5 and report.received == 5 and report.faults == 1
+}
+
+// A packet that a stay held, and the last time that it was seen to.
+type Sighting { packet: Packet, last_held: Duration }
+
+// Watches the towers' backlogs, and not the phones' records, to see which packets are held when.
+type Watcher {
+  network: Network,
+  sightings: List<Sighting> = [],
+  // A phone, and when a silence began that a held packet ended.
+  waits: Set<(u32, Duration)> = Set(),
+}
+
+fn Network.held_at(self, address: Address) -> u32 {
+  @towers[address.tower].backlog(address.stay)?.held else 0
+}
+
+// The radios have to send just one packet a tick, so that each one that's heard can be seen.
+fn Watcher.step(edit self) {
+  edit network = @network
+  for edit sighting in @sightings {
+    if network.held_at(sighting.packet.to) > 0 { sighting.last_held = network.now }
+  }
+
+  network.send_from_gateway()
+  while network.in_flight.next_arrival(network.now) is some(message) {
+    held_before = if message is :packet(packet) { network.held_at(packet.to) } else { 0 }
+    network.handle(message)
+    if message is :packet(packet) and network.held_at(packet.to) > held_before {
+      @sightings.push(Sighting { packet, last_held: network.now })
+    }
+  }
+
+  silences = network.phones.map(phone => phone.silent_since)
+  _ = network.step()
+  for sighting in @sightings {
+    number = sighting.packet.phone
+    is_heard = network.phones[number].last_received == sighting.packet.sequence
+    if is_heard and sighting.last_held > silences[number] { @waits.add((number, silences[number])) }
+  }
+
+  network.now += tick
+}
+
+test "a silence on the air is a marker wait just if the packet that ends it was held during it" (
+  seed: u64,
+) {
+  var rng = random.new(seed)
+  actions: List<Action> = [
+    :sleep,
+    :wake,
+    :wake,
+    :move_to(0),
+    :move_to(1),
+    :lose_marker(:direct),
+    :lose_marker(:forwarded),
+  ]
+  marker_timeout = rng.below(80) * 500us
+  scenario = Scenario {
+    events: [],
+    phones: 6,
+    towers: 2,
+    limits: Limits { slots: 256, slot_size: 12, share: 64, stays: 64, marker_timeout },
+    packet_interval: 3ms,
+    duration: 150ms,
+    gateway_link: Link { delay: 5ms, loss: 0.2 },
+    radio_packets_per_ms: 1,
+    retune_time: 8ms,
+    tolerance: 0s,
+    seed,
+  }
+
+  var watcher = Watcher { network: Network.new(scenario) }
+  for _ in 0..400 {
+    if rng.chance(0.2) {
+      watcher.network.act(u32(rng.below(6)), actions[rng.below(actions.size)])
+    }
+
+    watcher.step()
+  }
+
+  for gap in watcher.network.report.interruptions {
+    if gap.cause is :marker_wait | :traffic {
+      expect (gap.cause is :marker_wait) == watcher.waits.has((gap.phone, gap.began))
+    }
+  }
 }
