@@ -20,6 +20,7 @@
 14. A refused call to set a share changes nothing.
 15. Once a tower is told that the gateway has switched to a stay, that stay waits at most one timeout more for the old tower's marker. Telling never moves a deadline.
 16. Once a simulation's traffic is over, and nothing is waiting or on its way for a phone, nothing that it does changes its interruptions. The traffic is over at the scenario's duration plus the gateway link's delay.
+17. No silence is blamed on a marker unless a packet for that phone was held during it.
 
 ## Other rules
 - When there's no room and nothing is pushed out, the packet that's arriving is dropped. The exception is a forwarded packet, which takes the slot of its stay's oldest held one, so that new traffic can't shut out the backlog.
@@ -39,3 +40,4 @@
 - An interruption has one cause. If the phone set off for another tower while it was awake, that's the cause, even if it slept for most of the silence.
 - The silence before a phone's first packet begins when that packet was due at its tower. It's an interruption if it's longer than the tolerance alone, even if no packet ever comes. But one whose cause is `traffic` has to be longer than the packet interval plus the tolerance, like any later silence.
 - If an interruption never ended, and the run leaves nothing waiting for the phone, only what happened before the traffic was over counts toward its cause. An event that falls between two whole milliseconds happens at the later one.
+- A silence can be a `marker_wait` only if some tower was holding the packet that ends it, at a time after the silence began.

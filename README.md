@@ -113,6 +113,8 @@ fn main() {
 }
 ```
 
+**An interruption has just one cause,** so a brief nap or a cancel may be named for a long silence. A nap of 1 ms during the wait for a lost marker makes the whole wait a `sleep`.
+
 `stet run demo/main.stet` prints:
 
 ```text

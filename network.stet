@@ -63,7 +63,7 @@ pub type Cause =
   | sleep
   | move
   | canceled_move
-  | marker_wait  // The phone was on the air, but its next packet was held.
+  | marker_wait  // The phone was on the air, but its next packet was held during the silence.
   | traffic      // None of those: packets were lost or slow, or the radio was busy.
 
 // It runs from the last packet that the phone got before it to the first one after it. If the phone
@@ -136,7 +136,9 @@ type Phone {
   silent_since: Duration,
   outage: Cause? = none,             // Why it has been off the air since its last packet.
   outage_in_traffic: Cause? = none,  // The same, leaving out what it did once the traffic was over.
-  held: Set<Int> = Set(),            // Its packets that a tower has held.
+
+  // Its packets that have been held during this silence, by the stay that held them.
+  held: Map<Address, Set<Int>> = Map(),
 }
 
 type Packet { to: Address, route: Route, phone: u32, sequence: Int, payload: List<u8> }
@@ -328,7 +330,10 @@ fn Network.receive_at_tower(edit self, packet: Packet) {
   now = @clock()
   edit tower = @towers[packet.to.tower]
   verdict = tower.receive(packet.to.stay, packet.route, packet.sequence, packet.payload, now)
-  if verdict is :held { @phones[packet.phone].held.add(packet.sequence) }
+  if verdict is :held {
+    @phones[packet.phone].held.get_or_insert(packet.to, Set()).add(packet.sequence)
+  }
+
   @report.most_slots_for_one_phone =
     max(@report.most_slots_for_one_phone, tower.slots_used_by(packet.phone))
 }
@@ -337,14 +342,29 @@ fn Network.receive_at_tower(edit self, packet: Packet) {
 fn Network.use_radio(edit self, tower: Int) -> Bool {
   now = @clock()
   for _ in 0..@scenario.radio_packets_per_ms {
-    has_sent = @towers[tower].deliver_next(now, packet => {
+    var listener: u32? = none
+    _ = @towers[tower].deliver_next(now, packet => {
+      listener = u32(packet.phone)
       @phones[u32(packet.phone)].hear(packet, @now, @scenario, edit @report)
     })
 
-    if not has_sent { return false }
+    phone = listener else return false
+    @forget_ended_holds(phone)
   }
 
   true
+}
+
+// A new silence has begun, and only a hold that's still going on can be to blame for it.
+fn Network.forget_ended_holds(edit self, number: u32) {
+  if @phones[number].held.is_empty() { return }
+  now = @clock()
+  @phones[number].held.retain((holder, _) => {
+    // The wait may run out just now, at a tower that hasn't had its turn in this tick.
+    edit tower = @towers[holder.tower]
+    tower.advance(now)
+    tower.backlog(holder.stay) is some(backlog) and backlog.held > 0
+  })
 }
 
 // The same, for the link to other towers.
@@ -374,7 +394,7 @@ fn Phone.hear(edit self, packet: Delivery, now: Duration, scenario: Scenario, ed
   is_stale = @last_received is some(last) and packet.sequence <= last
   if is_stale or packet.payload != payload_for(number, packet.sequence) { report.faults += 1 }
 
-  was_held = @held.swap_remove(packet.sequence)
+  was_held = @held.any((_, sequences) => sequences.has(packet.sequence))
   cause = @outage.take() else if was_held { Cause.marker_wait } else { Cause.traffic }
   silence = Interruption {
     phone: number,

@@ -1,5 +1,6 @@
 // What README.md warns callers of.
 
+import ../network { Event, Scenario }
 import ./helpers { LinkDown, ann, at, bob, carry, drain, move, new_tower, send }
 
 test "a buffer that reuses a start number takes the old buffer's packets as its own" {
@@ -47,4 +48,16 @@ test "until new traffic comes, only the old tower knows that it's too late to ca
   expect a.cancel_move(at_a) fails :too_late
   expect b.cancel_arrival(at_b) succeeds
   expect a.counts.handed_over == 2 and b.counts.canceled == 2
+}
+
+test "a brief nap is named as the cause of a long wait for a marker" {
+  events: List<Event> = [
+    Event { at: 0s, action: :lose_marker(:forwarded) },
+    Event { at: 100ms, action: :move_to(1) },
+    Event { at: 200ms, action: :sleep },
+    Event { at: 201ms, action: :wake },
+  ]
+
+  gaps = network.run(Scenario { events }).interruptions
+  expect gaps.map(gap => (gap.cause, gap.length)) == [(:move, 31ms), (:sleep, 92ms)]
 }
