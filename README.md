@@ -133,6 +133,8 @@ An unreachable phone             500        48   196  906ms+ (sleep)
 
 With `push_out` on, the tower keeps its stays ranked, in 32 bytes for each. Any change to what an idle stay has takes about log2(`Limits.stays`) more steps, and so does a change of state, however long the backlog is. A packet that pushed another out took about 100 ns among 1,000 sleeping phones, and 500 to 800 ns among 100,000.
 
+In the simulated network, each tower reserves its whole pool at the start, which comes to 1.5 GB for 1,000 towers with the default limits. After that, a tower adds next to no time while it has no stay.
+
 ## What's proved, and what's tested
 The proofs are about one tower, under any calls in any order. These things are only tested, whichever rule they touch:
 - **That each call puts a stay in the right state.** The proofs take the tower's word for whether a stay is asleep, awake or moving, where it's moving to, and whether the gateway has finished with it. They don't show that `sleep` stops delivery, that `begin_move` forwards to the address that you gave, or when a stay closes.
@@ -160,10 +162,11 @@ The compiler also checks that `receive`, `receive_marker` and `advance` never al
 That a move loses nothing given sound links, room and time, and all of the simulated network are only tested:
 - The chains are compared with lists, and a tower with a plain model under random calls, which include failed sends, changes of share and other buffers' ids, with `push_out` on and off.
 - The whole network runs random moves by several phones at once. Other tests plant repeated, late and mixed-up packets, to show that its phones notice them.
-- The reported interruptions are compared between random scripts and the same ones delayed or slowed down.
+- The reported interruptions are compared between random scripts and the same ones delayed, slowed down, begun at a later packet or followed by more events once the traffic is over. Waits for a marker are checked against what the towers were holding.
 - test/splice_times.stet times an end marker, a timeout, a canceled move, a finished move and a detach, with a million packets in each of the stay's chains. test/long_splices.stet cancels a million moves in a row. Both run with `push_out` on and off.
 - test/crowded_pool.stet pushes a million packets out of 100,000 sleeping phones' stays, and a million out of one long backlog.
 - test/many_shares.stet sets 100,000 phones' shares, and raises another's a million times, until it has the whole pool.
 - test/full_pool.stet moves 100,000 phones and two million packets, on a link where every third send fails.
+- test/many_towers.stet times hours of one phone's traffic among 1,000 and 10,000 towers.
 
 NOTES.md has the choices that were made where the spec is silent.

@@ -679,6 +679,13 @@ pub fn Buffer.share_of(self, phone: u64) -> u32? {
   @phones.share_of(phone)
 }
 
+// A tower with no open stay has nothing to send and no deadline, so the simulated network skips it.
+internal fn Buffer.has_open_stay(self) -> Bool {
+  claim result == any stay in @stays { stay.is_open() }
+
+  not @phones.by_phone.is_empty()
+}
+
 // The highest number that the phone is known to have. It's for the proofs in proved.stet.
 internal fn Buffer.last_received(self, phone: u64) -> Int? {
   claim (result is not none) == any stay in @stays { @is_for(stay, phone) }

@@ -154,6 +154,12 @@ type Message =
 type Network {
   scenario: Scenario,
   towers: List<Buffer>,
+
+  // Only the towers that have a stay get turns, in rising order. When a tower gets its first stay
+  // or loses its last, has_use_changed says that the next tick has to tidy this list.
+  towers_in_use: List<u32>,
+  has_use_changed: Bool = true,
+
   phones: List<Phone> = [],
   phone_of: Map<Address, u32> = Map(),  // For each stay that a phone has moved to.
   in_flight: InFlight<Message>,
@@ -166,6 +172,7 @@ fn Network.new(scenario: Scenario) -> Network fails Refusal {
   var network = Network {
     scenario,
     towers: List.filled_by(scenario.towers, n => Buffer.new(scenario.limits, start_number: u64(n))),
+    towers_in_use: List.filled_by(scenario.towers, n => u32(n)),
     in_flight: InFlight<Message>.new(scenario.seed),
   }
 
@@ -225,6 +232,11 @@ fn Network.tell_tower(edit self, number: u32) fails Refusal {
 }
 
 fn Network.begin_move(edit self, number: u32, tower: u32) fails Refusal {
+  if not @towers[tower].has_open_stay() {
+    @towers_in_use.push(tower)
+    @has_use_changed = true
+  }
+
   from = @phones[number].stay
   to = Address { tower, stay: @towers[tower].prepare_arrival(number) }
   @towers[from.tower].begin_move(from.stay, to)
@@ -238,15 +250,18 @@ fn Network.call_off_move(edit self, number: u32) fails Refusal {
   to = @phones[number].moving_to.take() else return
   @towers[from.tower].cancel_move(from.stay)
   @towers[to.tower].cancel_arrival(to.stay)
+  @has_use_changed |= not @towers[to.tower].has_open_stay()
 }
 
 // Runs one tick, and returns whether there may be more to send in the next.
 fn Network.step(edit self) -> Bool fails Refusal {
   @send_from_gateway()
   while @in_flight.next_arrival(@now) is some(message) { @handle(message) }
+  if @has_use_changed { @tidy_towers_in_use() }
 
   var is_busy = false
-  for tower in 0..@towers.size {
+  for position in 0..@towers_in_use.size {
+    tower = @towers_in_use[position]
     is_busy |= @use_radio(tower)
     is_busy |= @forward(tower)
   }
@@ -254,9 +269,18 @@ fn Network.step(edit self) -> Bool fails Refusal {
   is_busy
 }
 
+fn Network.tidy_towers_in_use(edit self) {
+  @towers_in_use.retain(tower => @towers[tower].has_open_stay())
+  @towers_in_use.sort()
+  @towers_in_use.dedup()
+  @has_use_changed = false
+}
+
 // The time of the next event, packet, arrival or timeout, if there is one.
 fn Network.next_due(self, next_event: Duration?) -> Duration? {
-  var times = @towers.filter_map(tower => tower.next_deadline().map(due => due - start_of_run()))
+  var times = @towers_in_use.filter_map(
+    tower => @towers[tower].next_deadline().map(due => due - start_of_run())
+  )
   if @in_flight.next_due() is some(due) { times.push(due) }
   if @next_packet_due() is some(due) { times.push(due) }
   if next_event is some(due) { times.push(due) }
@@ -383,6 +407,7 @@ fn Network.forward(edit self, tower: Int) -> Bool {
       @send_packet(Packet { to, route: :forwarded, phone, sequence, payload })
     } else {
       @send_marker(phone, to, :forwarded)
+      @has_use_changed |= not @towers[tower].has_open_stay()
     }
   }
 

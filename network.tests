@@ -313,3 +313,43 @@ test "a silence on the air is a marker wait just if the packet that ends it was 
     }
   }
 }
+
+test "skipping the towers that have no stay changes nothing in the report" (seed: u64) {
+  // Each send draws from one random series, so the towers' turns have to keep their order too.
+  link = Link { delay: 5ms, jitter: 3ms, loss: 0.1, repeat: 0.1 }
+  scenario = Scenario {
+    events: [],
+    phones: 4,
+    towers: 12,
+    limits: Limits { slots: 64, slot_size: 12, share: 32, stays: 64, marker_timeout: 20ms },
+    duration: 200ms,
+    gateway_link: link,
+    tower_link: link,
+    retune_time: 8ms,
+    seed,
+  }
+
+  var rng = random.new(seed), skipping = Network.new(scenario), plain = Network.new(scenario)
+  for _ in 0..300 {
+    if rng.chance(0.2) {
+      actions: List<Action> = [
+        :sleep,
+        :wake,
+        :cancel_move,
+        :move_to(u32(rng.below(scenario.towers))),
+      ]
+      action = actions[rng.below(actions.size)]
+      phone = u32(rng.below(scenario.phones))
+      skipping.act(phone, action)
+      plain.act(phone, action)
+    }
+
+    plain.towers_in_use = List.filled_by(scenario.towers, n => u32(n))
+    plain.has_use_changed = false
+    expect skipping.step() == plain.step() and skipping.next_due(none) == plain.next_due(none)
+    skipping.now += tick
+    plain.now += tick
+  }
+
+  expect skipping.finish() == plain.finish()
+}
