@@ -1,7 +1,7 @@
 # Notes
 
 ## Open questions
-- **Should a share be allowed below what the phone is already using?** The ticket lets a share be anything from 1 to the size of the pool, at once, and without dropping a packet. But a sleeping phone with 5 packets would then exceed a share of 2, against SPEC.md and rule 4. So that call is refused, as `share_below_use`, though the ticket lists only two refusals. The cost is that a caller has to wait for a backlog to shrink before lowering the share past it. To accept the call instead, rule 4 would have to become "a phone that's at or over its share gains no slot".
+None.
 
 ## Rules that must always hold
 1. A phone never gets a packet twice or out of order.
