@@ -1,15 +1,10 @@
 // Telling the new tower that the gateway has switched.
 
-import handover { Address, Buffer, Limits, StayId }
-import ./helpers { at, drain, send, wake }
-
-fn small_tower() -> Buffer {
-  limits = Limits { slots: 8, share: 8, stays: 4, marker_timeout: 100ms, push_out: true }
-  Buffer.new(limits, start_number: 1)
-}
+import handover { Address, StayId }
+import ./helpers { at, drain, new_tower, send, wake }
 
 test "a backlog whose marker is lost gives way one timeout after the switch" {
-  var tower = small_tower()
+  var tower = new_tower(slots: 8, share: 8, push_out: true)
   stay = tower.prepare_arrival(7)
   send(edit tower, stay, [0, 1, 2, 3, 4, 5, 6, 7], :forwarded)
   expect tower.next_deadline() is none
@@ -29,7 +24,7 @@ test "a backlog whose marker is lost gives way one timeout after the switch" {
 }
 
 test "the timeout runs from the switch or the first new packet, whichever comes first" {
-  var tower = small_tower()
+  var tower = new_tower(slots: 8, share: 8, push_out: true)
   stays = [tower.prepare_arrival(7), tower.prepare_arrival(8)]
   for stay in stays { tower.wake(stay, none) }
   expect send(edit tower, stays[0], [5], ms: 0) == [:held]
@@ -43,7 +38,7 @@ test "the timeout runs from the switch or the first new packet, whichever comes 
 }
 
 test "the switch starts a timeout only for a stay that's waiting, even one that's moving on" {
-  var tower = small_tower()
+  var tower = new_tower(slots: 8, share: 8, push_out: true)
   attached = tower.attach(1)
   spliced = tower.prepare_arrival(2)
   tower.receive_marker(spliced, :forwarded, at(0))

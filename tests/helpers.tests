@@ -7,8 +7,16 @@ pub data LinkDown {}
 
 pub fn at(ms: Int) -> MonotonicTime { MonotonicTime.distant_past() + ms * 1ms }
 
-pub fn new_tower(slots: u32 = 16, share: u32 = 8, start_number: u64 = 1) -> Buffer {
-  Buffer.new(Limits { slots, slot_size: 8, share, stays: 4, marker_timeout: 100ms }, start_number)
+pub fn new_tower(
+  slots: u32 = 16,
+  share: u32 = 8,
+  stays: u32 = 4,
+  slot_size: u32 = 8,
+  marker_timeout: Duration = 100ms,
+  push_out: Bool = false,
+  start_number: u64 = 1,
+) -> Buffer {
+  Buffer.new(Limits { slots, slot_size, share, stays, marker_timeout, push_out }, start_number)
 }
 
 // Each packet's payload spells its number, so that a mix-up of slots shows.

@@ -1,13 +1,8 @@
-import handover { Address, Buffer, Counts, Limits, StayId }
-import ./helpers { at, send, sleeper, wake }
-
-fn new_tower(slots: u32, share: u32, stays: u32 = 4, push_out: Bool = true) -> Buffer {
-  limits = Limits { slots, slot_size: 8, share, stays, marker_timeout: 100ms, push_out }
-  Buffer.new(limits, start_number: 1)
-}
+import handover { Address, Counts, Limits, StayId }
+import ./helpers { at, new_tower, send, sleeper, wake }
 
 test "the fullest sleeping phone gives way to one that's awake, or the lowest of equals" {
-  var tower = new_tower(slots: 6, share: 4)
+  var tower = new_tower(slots: 6, share: 4, push_out: true)
   two = sleeper(edit tower, 2, [0, 1, 2, 3])
   one = sleeper(edit tower, 1, [0, 1])
   three = tower.attach(3)
@@ -36,7 +31,7 @@ test "the option is off by default, and then sleeping phones keep the pool" {
 }
 
 test "a sleeping phone takes only from one that has at least two packets more" {
-  var tower = new_tower(slots: 5, share: 5)
+  var tower = new_tower(slots: 5, share: 5, push_out: true)
   one = sleeper(edit tower, 1, [0, 1, 2, 3, 4])
   two = sleeper(edit tower, 2, [0, 1, 2])
   expect wake(edit tower, one) == [2, 3, 4]
@@ -44,7 +39,7 @@ test "a sleeping phone takes only from one that has at least two packets more" {
 }
 
 test "a sleeping phone doesn't take another's only packet" {
-  var tower = new_tower(slots: 2, share: 2)
+  var tower = new_tower(slots: 2, share: 2, push_out: true)
   _ = sleeper(edit tower, 1, [0])
   _ = sleeper(edit tower, 2, [0])
   three = sleeper(edit tower, 3, [])
@@ -52,7 +47,7 @@ test "a sleeping phone doesn't take another's only packet" {
 }
 
 test "at its share, a sleeping phone keeps its newest packets, and one that's awake its oldest" {
-  var tower = new_tower(slots: 6, share: 3)
+  var tower = new_tower(slots: 6, share: 3, push_out: true)
   one = sleeper(edit tower, 1, [0, 1, 2, 3, 4])
   expect send(edit tower, one, [0]) == [:dropped(:out_of_order)]
   expect tower.receive(one, :direct, 5, "123456789", at(0)) == :dropped(:too_large)
@@ -64,7 +59,7 @@ test "at its share, a sleeping phone keeps its newest packets, and one that's aw
 }
 
 test "a forwarded packet takes an idle stay's slot before a held packet's" {
-  var tower = new_tower(slots: 5, share: 5)
+  var tower = new_tower(slots: 5, share: 5, push_out: true)
   one = sleeper(edit tower, 1, [0])
   three = tower.attach(3)
   send(edit tower, three, [0])
@@ -81,7 +76,7 @@ test "a forwarded packet takes an idle stay's slot before a held packet's" {
 }
 
 test "a stay isn't idle during a move, is again once that's canceled, and isn't once it wakes" {
-  var tower = new_tower(slots: 3, share: 3)
+  var tower = new_tower(slots: 3, share: 3, push_out: true)
   one = sleeper(edit tower, 1, [0, 1, 2])
   tower.begin_move(one, Address { tower: 1, stay: one })
   expect tower.forward_next(at(0), (_, _) => {})
@@ -96,7 +91,7 @@ test "a stay isn't idle during a move, is again once that's canceled, and isn't 
 }
 
 test "an arrival becomes idle at its timeout, and its count goes when it closes" {
-  var tower = new_tower(slots: 3, share: 3, stays: 2)
+  var tower = new_tower(slots: 3, share: 3, stays: 2, push_out: true)
   one = tower.prepare_arrival(1)
   send(edit tower, one, [0], :forwarded)
   send(edit tower, one, [10, 11])
@@ -114,7 +109,7 @@ test "an arrival becomes idle at its timeout, and its count goes when it closes"
 }
 
 test "new traffic that pushes a packet out is still held" {
-  var tower = new_tower(slots: 2, share: 2)
+  var tower = new_tower(slots: 2, share: 2, push_out: true)
   one = sleeper(edit tower, 1, [0, 1])
   two = tower.prepare_arrival(2)
   expect send(edit tower, two, [10, 11]) == [:held, :held]
@@ -122,7 +117,7 @@ test "new traffic that pushes a packet out is still held" {
 }
 
 test "a phone's other stay gives way to a full pool, but never to a full share" {
-  var tower = new_tower(slots: 4, share: 3)
+  var tower = new_tower(slots: 4, share: 3, push_out: true)
   first = sleeper(edit tower, 1, [0, 1, 2])
   other = tower.attach(2)
   send(edit tower, other, [0])
@@ -136,7 +131,7 @@ test "a phone's other stay gives way to a full pool, but never to a full share" 
 }
 
 test "once the fullest stay has closed, the next fullest gives way" {
-  var tower = new_tower(slots: 3, share: 3, stays: 2)
+  var tower = new_tower(slots: 3, share: 3, stays: 2, push_out: true)
   one = sleeper(edit tower, 1, [0, 1])
   last = sleeper(edit tower, u64.max_value(), [0])
   tower.detach(one)

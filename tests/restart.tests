@@ -1,4 +1,4 @@
-import handover { Address, Buffer, Limits, Route, StayId }
+import handover { Address, Route, StayId }
 import ./helpers { ann, at, bob, drain, new_tower, send }
 
 test "after a restart, a phone gets its own packets and nobody else's" {
@@ -47,10 +47,9 @@ test "a packet for another buffer never counts as canceled" {
 }
 
 test "buffers with different start numbers never give out the same id" {
-  limits = Limits { slots: 1, share: 1, stays: 1, marker_timeout: 100ms }
   var ids = Set<StayId>()
   for start_number in [u64(0), 1, 1 << 32, u64.max_value()] {
-    var tower = Buffer.new(limits, start_number)
+    var tower = new_tower(slots: 1, share: 1, stays: 1, start_number: start_number)
     for _ in 0..1000 {
       id = tower.attach(ann)
       ids.add(id)

@@ -1,13 +1,8 @@
-import handover { Address, Backlog, Buffer, Counts, Limits }
-import ./helpers { ann, at, carry, move, send, sleeper, wake }
-
-fn new_tower(push_out: Bool = false) -> Buffer {
-  limits = Limits { slots: 8, slot_size: 8, share: 3, stays: 4, marker_timeout: 100ms, push_out }
-  Buffer.new(limits, start_number: 1)
-}
+import handover { Address, Backlog, Counts }
+import ./helpers { ann, at, carry, move, new_tower, send, sleeper, wake }
 
 test "a phone's share can be above or below the one in the limits" {
-  var tower = new_tower()
+  var tower = new_tower(slots: 8, share: 3)
   one = tower.attach(1)
   two = tower.attach(2)
   three = tower.attach(3)
@@ -22,7 +17,7 @@ test "a phone's share can be above or below the one in the limits" {
 }
 
 test "a share takes effect at once, and can be set again" {
-  var tower = new_tower()
+  var tower = new_tower(slots: 8, share: 3)
   stay = sleeper(edit tower, 1, [0, 1, 2])
   expect send(edit tower, stay, [3]) == [:dropped(:over_share)]
   tower.set_share(1, 5)
@@ -33,7 +28,7 @@ test "a share takes effect at once, and can be set again" {
 }
 
 test "a share is refused for a phone with no stay, or else if it's out of range" {
-  var tower = new_tower()
+  var tower = new_tower(slots: 8, share: 3)
   _ = tower.attach(1)
   tower.set_share(1, 8)
   expect tower.set_share(1, each(0, 9, u32.max_value())) fails :share_out_of_range
@@ -45,7 +40,7 @@ test "a share is refused for a phone with no stay, or else if it's out of range"
 }
 
 test "a share covers all of a phone's stays, and is forgotten with the last" {
-  var tower = new_tower()
+  var tower = new_tower(slots: 8, share: 3)
   first = tower.attach(1)
   tower.set_share(1, 4)
   send(edit tower, first, [0, 1])
@@ -61,7 +56,7 @@ test "a share covers all of a phone's stays, and is forgotten with the last" {
 }
 
 test "a forwarded packet takes a held one's slot once the phone's own share is full" {
-  var tower = new_tower()
+  var tower = new_tower(slots: 8, share: 3)
   stay = tower.prepare_arrival(1)
   tower.set_share(1, 5)
   expect send(edit tower, stay, [10, 11, 12, 13]).all(verdict => verdict is :held)
@@ -73,7 +68,7 @@ test "a forwarded packet takes a held one's slot once the phone's own share is f
 }
 
 test "pushing out goes by each phone's own share, and a large one reserves nothing" {
-  var tower = new_tower(push_out: true)
+  var tower = new_tower(slots: 8, share: 3, push_out: true)
   one = sleeper(edit tower, 1, [])
   two = sleeper(edit tower, 2, [])
   three = tower.attach(3)
@@ -90,7 +85,7 @@ test "pushing out goes by each phone's own share, and a large one reserves nothi
 }
 
 test "a share doesn't travel with a move, and outlasts one that's canceled" {
-  var a = new_tower(), b = new_tower()
+  var a = new_tower(slots: 8, share: 3), b = new_tower(slots: 8, share: 3)
   at_a = a.attach(ann)
   at_b = move(edit a, at_a, edit b)
   a.set_share(ann, 5)
@@ -105,7 +100,7 @@ test "a share doesn't travel with a move, and outlasts one that's canceled" {
 }
 
 test "a share can be lowered to what the phone is using, but no further until that falls" {
-  var tower = new_tower(push_out: each(false, true))
+  var tower = new_tower(slots: 8, share: 3, push_out: each(false, true))
   stay = sleeper(edit tower, 1, [0, 1])
   expect tower.set_share(1, 0) fails :share_out_of_range
   expect tower.set_share(1, 1) fails :share_below_use
@@ -117,7 +112,7 @@ test "a share can be lowered to what the phone is using, but no further until th
 }
 
 test "what a phone is using includes the held and forwarded packets of all its stays" {
-  var tower = new_tower()
+  var tower = new_tower(slots: 8, share: 3)
   first = sleeper(edit tower, 1, [0, 1])
   tower.begin_move(first, Address { tower: 1, stay: first })
   expect tower.forward_next(at(0), (_, _) => {})
