@@ -1,10 +1,10 @@
-import ./helpers { ann, at, carry, drain, move, new_tower, send }
+import ./helpers { ann, at, carry, drain, new_tower, send, set_off }
 
 test "a canceled move loses nothing, and leaves nothing behind" {
   var a = new_tower(), b = new_tower()
   at_a = a.attach(ann)
   send(edit a, at_a, [0, 1])
-  at_b = move(edit a, at_a, edit b)
+  at_b = set_off(ann, edit a, at_a, edit b)
   expect carry(edit a, edit b) == "0 1" and a.backlog(at_a)?.forwarded == 2
   b.cancel_arrival(at_b)
   send(edit a, at_a, [2])
@@ -21,7 +21,7 @@ test "a phone that got some packets at the new tower doesn't get them again at t
   var a = new_tower(), b = new_tower()
   at_a = a.attach(ann)
   send(edit a, at_a, [0, 1])
-  at_b = move(edit a, at_a, edit b)
+  at_b = set_off(ann, edit a, at_a, edit b)
   _ = carry(edit a, edit b)
   b.wake(at_b, none)
   expect drain(edit b) == [0, 1]
@@ -36,10 +36,10 @@ test "a phone that changes course has its whole backlog forwarded again" {
   var a = new_tower(), b = new_tower(), c = new_tower()
   at_a = a.attach(ann)
   send(edit a, at_a, [0, 1])
-  _ = move(edit a, at_a, edit b)
+  _ = set_off(ann, edit a, at_a, edit b)
   _ = carry(edit a, edit b)
   a.cancel_move(at_a)
-  _ = move(edit a, at_a, edit c)
+  _ = set_off(ann, edit a, at_a, edit c)
   expect carry(edit a, edit c) == "0 1"
 }
 
@@ -48,7 +48,7 @@ test "canceling a second move leaves the first to finish" {
   at_b = b.prepare_arrival(ann)
   send(edit b, at_b, [0], :forwarded)
   send(edit b, at_b, [2])
-  _ = move(edit b, at_b, edit c)
+  _ = set_off(ann, edit b, at_b, edit c)
   expect carry(edit b, edit c) == "0"
   b.cancel_move(at_b)
   b.wake(at_b, none)
@@ -61,7 +61,7 @@ test "once the gateway has switched, it's too late to cancel, and the kept packe
   at_a = a.attach(ann)
   expect a.cancel_move(at_a) fails :not_moving
   send(edit a, at_a, [0])
-  at_b = move(edit a, at_a, edit b)
+  at_b = set_off(ann, edit a, at_a, edit b)
   _ = carry(edit a, edit b)
   expect a.slots_used_by(ann) == 1
   if each(false, true) {

@@ -1,7 +1,7 @@
 // What README.md warns callers of.
 
 import ../network { Event, Scenario }
-import ./helpers { LinkDown, ann, at, bob, carry, drain, move, new_tower, send }
+import ./helpers { LinkDown, ann, at, bob, carry, drain, new_tower, send, set_off }
 
 test "a buffer that reuses a start number takes the old buffer's packets as its own" {
   var before_restart = new_tower(start_number: 1), tower = new_tower(start_number: 1)
@@ -42,7 +42,7 @@ test "until new traffic comes, only the old tower knows that it's too late to ca
   var a = new_tower(), b = new_tower()
   at_a = a.attach(ann)
   send(edit a, at_a, [0, 1])
-  at_b = move(edit a, at_a, edit b)
+  at_b = set_off(ann, edit a, at_a, edit b)
   _ = carry(edit a, edit b)
   a.finish_move(at_a, at(0))
   expect a.cancel_move(at_a) fails :too_late

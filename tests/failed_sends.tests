@@ -1,6 +1,6 @@
 import handover { Address, Backlog, Buffer }
 import random
-import ./helpers { LinkDown, ann, at, bob, drain, move, new_tower, send }
+import ./helpers { LinkDown, ann, at, bob, drain, new_tower, send, set_off }
 
 // A send can fail even though the other tower got it.
 type Outcome = sent | failed | failed_but_arrived
@@ -37,7 +37,7 @@ test "a packet or an end marker whose send fails is offered again" {
   var a = new_tower(start_number: 1), b = new_tower(start_number: 2)
   at_a = a.attach(ann)
   send(edit a, at_a, [0, 1, 2])
-  at_b = move(edit a, at_a, edit b)
+  at_b = set_off(ann, edit a, at_a, edit b)
   a.receive_marker(at_a, :direct, at(0))
   b.wake(at_b, none)
   send(edit b, at_b, [3])
@@ -60,7 +60,7 @@ test "a packet whose send failed is still there when the move is canceled or fin
   var a = new_tower(start_number: 1), b = new_tower(start_number: 2)
   at_a = a.attach(ann)
   send(edit a, at_a, [0, 1, 2])
-  _ = move(edit a, at_a, edit b)
+  _ = set_off(ann, edit a, at_a, edit b)
   expect offer(edit a, edit b, :sent) == "0" and offer(edit a, edit b, :failed) == "1"
   expect a.backlog(at_a) == Backlog { ready: 2, held: 0, forwarded: 1 }
 
@@ -109,7 +109,7 @@ test "there's no limit on tries, and neither tower's deadline moves" {
   var a = new_tower(share: 1, start_number: 1), b = new_tower(start_number: 2)
   at_a = a.attach(ann)
   send(edit a, at_a, [0])
-  at_b = move(edit a, at_a, edit b)
+  at_b = set_off(ann, edit a, at_a, edit b)
   a.finish_move(at_a, at(0))
   send(edit b, at_b, [2])
   for ms in 0..1000 {
@@ -126,7 +126,7 @@ test "whichever sends fail, the rest carry every packet in order, and then the m
   var rng = random.new(seed), carried = List<Text>()
   var a = new_tower(start_number: 1), b = new_tower(start_number: 2)
   at_a = a.attach(ann)
-  at_b = move(edit a, at_a, edit b)
+  at_b = set_off(ann, edit a, at_a, edit b)
   packets = List.filled_by(rng.below(9), n => n)
   switch_step = rng.below(12)
 

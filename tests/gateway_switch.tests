@@ -1,7 +1,7 @@
 // Telling the new tower that the gateway has switched.
 
 import handover { Address, StayId }
-import ./helpers { at, drain, new_tower, send, wake }
+import ./helpers { at, drain, new_tower, send, wake_and_drain }
 
 test "a backlog whose marker is lost gives way one timeout after the switch" {
   var tower = new_tower(slots: 8, share: 8, push_out: true)
@@ -19,7 +19,7 @@ test "a backlog whose marker is lost gives way one timeout after the switch" {
   expect send(edit tower, awake, [0], ms: 109) == [:dropped(:pool_full)]
   expect send(edit tower, awake, [1], ms: 110) == [:queued] and tower.pushed_out(stay) == 1
   expect send(edit tower, stay, [8], :forwarded, ms: 110) == [:dropped(:straggler)]
-  expect wake(edit tower, stay) == [1, 2, 3, 4, 5, 6, 7]
+  expect wake_and_drain(edit tower, stay) == [1, 2, 3, 4, 5, 6, 7]
   expect tower.counts.marker_timeouts == 1 and tower.counts.lost() == 3
 }
 

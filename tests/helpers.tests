@@ -1,4 +1,4 @@
-import handover { Address, Buffer, Limits, Route, StayId, Verdict }
+import handover { Address, Buffer, Delivery, Limits, Route, StayId, Verdict }
 
 pub const ann: u64 = 1001
 pub const bob: u64 = 1002
@@ -30,15 +30,29 @@ pub fn send(
   sequences.map(sequence => tower.receive(stay, route, sequence, "#{sequence}", at(ms)))
 }
 
-// Returns the numbers of all the packets that the tower can deliver.
-pub fn drain(edit tower: Buffer, ms: Int = 0) -> List<Int> {
-  var sequences = List<Int>()
-  while tower.deliver_next(at(ms), packet => {
-    expect packet.payload.utf8() == "#{packet.sequence}"
-    sequences.push(packet.sequence)
-  }) {}
+// Returns the number of a packet from send, once it has checked the payload.
+fn number_of(packet: Delivery) -> Int {
+  expect packet.payload.utf8() == "#{packet.sequence}"
+  packet.sequence
+}
 
-  sequences
+// Delivers all that the tower can, or all for one stay, and returns the packets' numbers.
+pub fn drain(edit tower: Buffer, ms: Int = 0, only: StayId? = none) -> List<Int> {
+  var sequences = List<Int>()
+  loop {
+    has_delivered = if only is some(stay) {
+      tower.deliver_to(stay, at(ms), packet => sequences.push(number_of(packet)))
+    } else {
+      tower.deliver_next(at(ms), packet => sequences.push(number_of(packet)))
+    }
+
+    if not has_delivered { return sequences }
+  }
+}
+
+pub fn wake_and_drain(edit tower: Buffer, stay: StayId) -> List<Int> {
+  tower.wake(stay, none)
+  drain(edit tower, only: stay)
 }
 
 // Opens a stay for a sleeping phone, and gives it these packets, which all have to be queued.
@@ -49,21 +63,9 @@ pub fn sleeper(edit tower: Buffer, phone: u64, sequences: [Int]) -> StayId {
   stay
 }
 
-// Returns the numbers of the packets that the phone gets.
-pub fn wake(edit tower: Buffer, stay: StayId) -> List<Int> {
-  tower.wake(stay, none)
-  var sequences = List<Int>()
-  while tower.deliver_to(stay, at(0), packet => {
-    expect packet.payload.utf8() == "#{packet.sequence}"
-    sequences.push(packet.sequence)
-  }) {}
-
-  sequences
-}
-
-// Begins a move, and returns the stay at the new tower.
-pub fn move(edit from: Buffer, stay: StayId, edit to: Buffer) -> StayId {
-  next = to.prepare_arrival(ann)
+// Begins a move at both towers, and returns the stay at the new tower.
+pub fn set_off(phone: u64, edit from: Buffer, stay: StayId, edit to: Buffer) -> StayId {
+  next = to.prepare_arrival(phone)
   from.begin_move(stay, Address { tower: 0, stay: next })
   next
 }

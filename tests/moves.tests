@@ -1,11 +1,11 @@
-import ./helpers { ann, at, carry, drain, move, new_tower, send }
+import ./helpers { ann, at, carry, drain, new_tower, send, set_off }
 
 test "the old backlog is forwarded, and the end marker follows it" {
   var a = new_tower(), b = new_tower()
   at_a = a.attach(ann)
   if each(false, true) { a.sleep(at_a) }
   send(edit a, at_a, [0, 1])
-  at_b = move(edit a, at_a, edit b)
+  at_b = set_off(ann, edit a, at_a, edit b)
   expect drain(edit a) == [] and carry(edit a, edit b) == "0 1"
   b.wake(at_b, none)
   send(edit b, at_b, [3])
@@ -19,7 +19,7 @@ test "the old backlog is forwarded, and the end marker follows it" {
 test "the old stay closes even if the gateway's marker is lost" {
   var a = new_tower(), b = new_tower()
   at_a = a.attach(ann)
-  _ = move(edit a, at_a, edit b)
+  _ = set_off(ann, edit a, at_a, edit b)
   a.finish_move(at_a, at(10))
   a.finish_move(at_a, at(50))
   send(edit a, at_a, [0], ms: 109)
@@ -31,9 +31,9 @@ test "a second move during the first keeps all three towers' packets in order" {
   var a = new_tower(), b = new_tower(), c = new_tower()
   at_a = a.attach(ann)
   send(edit a, at_a, [0, 1])
-  at_b = move(edit a, at_a, edit b)
+  at_b = set_off(ann, edit a, at_a, edit b)
   send(edit b, at_b, [2, 3])
-  at_c = move(edit b, at_b, edit c)
+  at_c = set_off(ann, edit b, at_b, edit c)
   c.wake(at_c, none)
   send(edit c, at_c, [4])
   b.receive_marker(at_b, :direct, at(0))
@@ -54,7 +54,7 @@ test "a second move during the first keeps all three towers' packets in order" {
 test "a middle stay that gets no traffic and neither marker still closes" {
   var b = new_tower(), c = new_tower()
   at_b = b.prepare_arrival(ann)
-  _ = move(edit b, at_b, edit c)
+  _ = set_off(ann, edit b, at_b, edit c)
   b.finish_move(at_b, at(0))
   expect carry(edit b, edit c, ms: 100) == "" and b.next_deadline() == at(200)
   expect carry(edit b, edit c, ms: 200) == "end" and b.counts.marker_timeouts == 2
@@ -64,9 +64,9 @@ test "a phone that comes straight back has two stays, but one share" {
   var a = new_tower(share: 4), b = new_tower()
   first = a.attach(ann)
   send(edit a, first, [0, 1])
-  at_b = move(edit a, first, edit b)
+  at_b = set_off(ann, edit a, first, edit b)
   send(edit b, at_b, [2])
-  second = move(edit b, at_b, edit a)
+  second = set_off(ann, edit b, at_b, edit a)
   a.wake(second, none)
   expect send(edit a, second, [3, 4, 5]) == [:held, :held, :dropped(:over_share)]
   a.receive_marker(first, :direct, at(0))
@@ -83,7 +83,7 @@ test "calls that make no sense during a move, or without one, are refused" {
   at_a = a.attach(ann)
   expect a.finish_move(at_a, at(0)) fails :not_moving
   a.receive_marker(at_a, :direct, at(0))
-  _ = move(edit a, at_a, edit b)
+  _ = set_off(ann, edit a, at_a, edit b)
   expect carry(edit a, edit b) == ""
   expect a.wake(at_a, none) fails :moving
   expect a.sleep(at_a) fails :moving

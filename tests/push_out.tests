@@ -1,5 +1,5 @@
 import handover { Address, Counts, Limits, StayId }
-import ./helpers { at, new_tower, send, sleeper, wake }
+import ./helpers { at, new_tower, send, sleeper, wake_and_drain }
 
 test "the fullest sleeping phone gives way to one that's awake, or the lowest of equals" {
   var tower = new_tower(slots: 6, share: 4, push_out: true)
@@ -11,9 +11,9 @@ test "the fullest sleeping phone gives way to one that's awake, or the lowest of
     expect tower.pushed_out(one) == from_one and tower.pushed_out(two) == from_two
   }
 
-  expect wake(edit tower, one) == [1]
-  expect wake(edit tower, two) == [2, 3]
-  expect wake(edit tower, three) == [0, 1, 2]
+  expect wake_and_drain(edit tower, one) == [1]
+  expect wake_and_drain(edit tower, two) == [2, 3]
+  expect wake_and_drain(edit tower, three) == [0, 1, 2]
   expect [one, two, three].map(stay => tower.pushed_out(stay)) == [1, 2, 0]
   expect tower.counts == Counts { received: 9, delivered: 6, pushed_out: 3 }
   expect tower.counts.lost() == 3
@@ -34,8 +34,8 @@ test "a sleeping phone takes only from one that has at least two packets more" {
   var tower = new_tower(slots: 5, share: 5, push_out: true)
   one = sleeper(edit tower, 1, [0, 1, 2, 3, 4])
   two = sleeper(edit tower, 2, [0, 1, 2])
-  expect wake(edit tower, one) == [2, 3, 4]
-  expect wake(edit tower, two) == [1, 2]
+  expect wake_and_drain(edit tower, one) == [2, 3, 4]
+  expect wake_and_drain(edit tower, two) == [1, 2]
 }
 
 test "a sleeping phone doesn't take another's only packet" {
@@ -53,8 +53,8 @@ test "at its share, a sleeping phone keeps its newest packets, and one that's aw
   expect tower.receive(one, :direct, 5, "123456789", at(0)) == :dropped(:too_large)
   two = tower.attach(2)
   expect send(edit tower, two, [0, 1, 2, 3]) == [:queued, :queued, :queued, :dropped(:over_share)]
-  expect wake(edit tower, one) == [2, 3, 4]
-  expect wake(edit tower, two) == [0, 1, 2]
+  expect wake_and_drain(edit tower, one) == [2, 3, 4]
+  expect wake_and_drain(edit tower, two) == [0, 1, 2]
   expect tower.counts.pushed_out == 2 and tower.counts.lost() == 4
 }
 
@@ -69,9 +69,9 @@ test "a forwarded packet takes an idle stay's slot before a held packet's" {
   expect tower.pushed_out(one) == 1 and tower.backlog(two)?.held == 3
   expect send(edit tower, two, [6], :forwarded) == [:queued]
   tower.receive_marker(two, :forwarded, at(0))
-  expect wake(edit tower, two) == [5, 6, 11, 12]
-  expect wake(edit tower, three) == [0]
-  expect wake(edit tower, one) == []
+  expect wake_and_drain(edit tower, two) == [5, 6, 11, 12]
+  expect wake_and_drain(edit tower, three) == [0]
+  expect wake_and_drain(edit tower, one) == []
   expect tower.counts.pushed_out == 1 and tower.counts.pool_full == 1 and tower.counts.lost() == 2
 }
 
@@ -86,8 +86,8 @@ test "a stay isn't idle during a move, is again once that's canceled, and isn't 
   expect send(edit tower, two, [1]) == [:queued]
   tower.wake(one, none)
   expect send(edit tower, two, [2]) == [:dropped(:pool_full)]
-  expect wake(edit tower, one) == [1, 2]
-  expect wake(edit tower, two) == [1]
+  expect wake_and_drain(edit tower, one) == [1, 2]
+  expect wake_and_drain(edit tower, two) == [1]
 }
 
 test "an arrival becomes idle at its timeout, and its count goes when it closes" {
@@ -98,8 +98,8 @@ test "an arrival becomes idle at its timeout, and its count goes when it closes"
   two = tower.attach(2)
   expect send(edit tower, two, [0], ms: 99) == [:dropped(:pool_full)]
   expect send(edit tower, two, [1], ms: 100) == [:queued]
-  expect wake(edit tower, one) == [10, 11]
-  expect wake(edit tower, two) == [1]
+  expect wake_and_drain(edit tower, one) == [10, 11]
+  expect wake_and_drain(edit tower, two) == [1]
   expect tower.pushed_out(one) == 1
   expect tower.pushed_out(StayId { ..one, start_number: 2 }) is none
   tower.detach(one)
@@ -113,7 +113,7 @@ test "new traffic that pushes a packet out is still held" {
   one = sleeper(edit tower, 1, [0, 1])
   two = tower.prepare_arrival(2)
   expect send(edit tower, two, [10, 11]) == [:held, :held]
-  expect wake(edit tower, two) == [] and tower.pushed_out(one) == 2
+  expect wake_and_drain(edit tower, two) == [] and tower.pushed_out(one) == 2
 }
 
 test "a phone's other stay gives way to a full pool, but never to a full share" {
@@ -127,7 +127,7 @@ test "a phone's other stay gives way to a full pool, but never to a full share" 
 
   send(edit tower, other, [1])
   expect send(edit tower, second, [4]) == [:queued]
-  expect wake(edit tower, first) == [2]
+  expect wake_and_drain(edit tower, first) == [2]
 }
 
 test "once the fullest stay has closed, the next fullest gives way" {
@@ -137,5 +137,5 @@ test "once the fullest stay has closed, the next fullest gives way" {
   tower.detach(one)
   two = tower.attach(2)
   expect send(edit tower, two, [0, 1, 2]) == [:queued, :queued, :queued]
-  expect wake(edit tower, two) == [0, 1, 2] and tower.pushed_out(last) == 1
+  expect wake_and_drain(edit tower, two) == [0, 1, 2] and tower.pushed_out(last) == 1
 }

@@ -1,5 +1,5 @@
 import handover { Address, Backlog, Counts }
-import ./helpers { ann, at, carry, move, new_tower, send, sleeper, wake }
+import ./helpers { ann, at, carry, new_tower, send, set_off, sleeper, wake_and_drain }
 
 test "a phone's share can be above or below the one in the limits" {
   var tower = new_tower(slots: 8, share: 3)
@@ -10,9 +10,9 @@ test "a phone's share can be above or below the one in the limits" {
   tower.set_share(2, 1)
   expect tower.share_of(1) == 4 and tower.share_of(2) == 1 and tower.share_of(3) == 3
   for stay in [one, two, three] { send(edit tower, stay, [0, 1, 2, 3, 4]) }
-  expect wake(edit tower, one) == [0, 1, 2, 3]
-  expect wake(edit tower, two) == [0]
-  expect wake(edit tower, three) == [0, 1, 2]
+  expect wake_and_drain(edit tower, one) == [0, 1, 2, 3]
+  expect wake_and_drain(edit tower, two) == [0]
+  expect wake_and_drain(edit tower, three) == [0, 1, 2]
   expect tower.counts == Counts { received: 15, delivered: 8, over_share: 7 }
 }
 
@@ -22,7 +22,7 @@ test "a share takes effect at once, and can be set again" {
   expect send(edit tower, stay, [3]) == [:dropped(:over_share)]
   tower.set_share(1, 5)
   expect send(edit tower, stay, [4, 5, 6]) == [:queued, :queued, :dropped(:over_share)]
-  expect wake(edit tower, stay) == [0, 1, 2, 4, 5]
+  expect wake_and_drain(edit tower, stay) == [0, 1, 2, 4, 5]
   tower.set_share(1, 1)
   expect send(edit tower, stay, [7, 8]) == [:queued, :dropped(:over_share)]
 }
@@ -63,7 +63,7 @@ test "a forwarded packet takes a held one's slot once the phone's own share is f
   expect send(edit tower, stay, [0], :forwarded) == [:queued] and tower.backlog(stay)?.held == 4
   expect send(edit tower, stay, [1], :forwarded) == [:queued] and tower.backlog(stay)?.held == 3
   tower.receive_marker(stay, :forwarded, at(0))
-  expect wake(edit tower, stay) == [0, 1, 11, 12, 13]
+  expect wake_and_drain(edit tower, stay) == [0, 1, 11, 12, 13]
   expect tower.counts == Counts { received: 6, delivered: 5, over_share: 1 }
 }
 
@@ -78,16 +78,16 @@ test "pushing out goes by each phone's own share, and a large one reserves nothi
   send(edit tower, two, [0, 1, 2, 3])
   expect tower.pushed_out(one) == 0 and tower.pushed_out(two) == 2
   send(edit tower, three, [0, 1, 2])
-  expect wake(edit tower, one) == [2, 3, 4]
-  expect wake(edit tower, two) == [2, 3]
-  expect wake(edit tower, three) == [0, 1, 2]
+  expect wake_and_drain(edit tower, one) == [2, 3, 4]
+  expect wake_and_drain(edit tower, two) == [2, 3]
+  expect wake_and_drain(edit tower, three) == [0, 1, 2]
   expect tower.counts == Counts { received: 12, delivered: 8, pushed_out: 4 }
 }
 
 test "a share doesn't travel with a move, and outlasts one that's canceled" {
   var a = new_tower(slots: 8, share: 3), b = new_tower(slots: 8, share: 3)
   at_a = a.attach(ann)
-  at_b = move(edit a, at_a, edit b)
+  at_b = set_off(ann, edit a, at_a, edit b)
   a.set_share(ann, 5)
   expect b.share_of(ann) == 3
   send(edit a, at_a, [0, 1, 2, 3, 4])
@@ -96,7 +96,7 @@ test "a share doesn't travel with a move, and outlasts one that's canceled" {
   a.cancel_move(at_a)
   b.cancel_arrival(at_b)
   expect a.share_of(ann) == 5 and b.share_of(ann) is none
-  expect wake(edit a, at_a) == [0, 1, 2, 3, 4]
+  expect wake_and_drain(edit a, at_a) == [0, 1, 2, 3, 4]
 }
 
 test "a share can be lowered to what the phone is using, but no further until that falls" {
@@ -107,7 +107,7 @@ test "a share can be lowered to what the phone is using, but no further until th
   expect tower.share_of(1) == 3
   tower.set_share(1, 2)
   expect tower.share_of(1) == 2 and tower.counts == Counts { received: 2 }
-  expect wake(edit tower, stay) == [0, 1]
+  expect wake_and_drain(edit tower, stay) == [0, 1]
   expect tower.set_share(1, 1) succeeds
 }
 
