@@ -39,6 +39,23 @@ test "a lost marker adds a wait, which ends at the timeout" {
   expect report.is_lossless() and report.summary() == [(:move, 99, 31), (:marker_wait, 155, 92)]
 }
 
+test "losing both markers costs no more than losing one" {
+  report =
+    report_for([(0, :lose_marker(:direct)), (0, :lose_marker(:forwarded)), (100, :move_to(1))])
+  expect report.received == 500 and report.summary() == [(:move, 99, 31), (:marker_wait, 155, 92)]
+  expect report.towers.sum(counts => counts.marker_timeouts) == 2
+}
+
+test "a phone that moves in its sleep is only interrupted by the sleep" {
+  report = report_for([(100, :sleep), (200, :move_to(1)), (300, :wake)])
+  expect report.received == 500 and report.summary() == [(:sleep, 99, 201)]
+}
+
+test "a cancel with no move begun isn't an interruption" {
+  report = report_for([(100, :cancel_move)])
+  expect report.received == 500 and report.summary() == []
+}
+
 test "a busy radio isn't a wait for a marker, though the packets were once held" {
   var events: List<Event> = [Event { at: 100ms, action: :move_to(1) }]
   for phone in 0..u32(16) {

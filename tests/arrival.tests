@@ -86,3 +86,22 @@ test "a stale time doesn't shorten a wait" {
   send(edit tower, stay, [0], ms: 0)
   expect drain(edit tower, ms: 599) == [] and drain(edit tower, ms: 600) == [0]
 }
+
+test "with a timeout of 0, the first new packet ends the wait" {
+  var tower = new_tower(slots: 8, share: 8, slot_size: 4, marker_timeout: 0s, push_out: true)
+  stay = arrive(edit tower)
+  expect send(edit tower, stay, [0], :forwarded) == [:queued]
+  expect send(edit tower, stay, [2]) == [:held]
+  expect send(edit tower, stay, [1], :forwarded) == [:dropped(:straggler)]
+  expect drain(edit tower) == [0, 2] and tower.counts.marker_timeouts == 1
+}
+
+test "the first new packet starts the timeout, even if it's dropped" {
+  var tower = new_tower(slots: 8, share: 8, slot_size: 4, push_out: true)
+  stay = tower.prepare_arrival(ann)
+  expect tower.receive(stay, :direct, 5, "12345", at(10)) == :dropped(:too_large)
+  expect tower.next_deadline() == at(110)
+  expect tower.cancel_arrival(stay) fails :too_late
+  expect tower.receive(stay, :direct, 5, "1", at(50)) == :held
+  expect tower.next_deadline() == at(110)
+}
