@@ -115,7 +115,7 @@ test "a phone that was shut out while awake isn't said to have slept because it 
     == [Interruption { phone: 4, cause: :traffic, began: 513ms, length: 9492ms, has_ended: false }]
 }
 
-test "nor because it napped before its last packet" {
+test "a nap before a phone's last packet isn't blamed for its being shut out afterward" {
   var events = List.filled_by(5, phone => Event { at: 0s, action: :sleep, phone: u32(phone) })
   events.push(Event { at: 100ms, action: :wake, phone: 4 })
   report = run(Scenario { events, phones: 5, towers: 1 })
@@ -150,7 +150,7 @@ test "a nap that delays the first packet by more than the tolerance is an interr
   }
 }
 
-test "so is a move that delays the first packet, even if it's canceled" {
+test "a move that delays the first packet is an interruption, even if it's canceled" {
   move = scenario_of([(0, :move_to(1))])
   expect run(Scenario { ..move, packet_interval: 20ms }).summary() == [(:move, 5, 25)]
   canceled = scenario_of([(0, :move_to(1)), (20, :cancel_move)])

@@ -6,7 +6,11 @@ type Link { previous: u32, next: u32 }
 
 pub type Queue {
   links: List<Link>,
+
+  // The limit that every number is below, and so also the index of the extra link, which points to
+  // both ends of the queue.
   pub readonly ends: u32,
+
   pub readonly members: ProofOnly<List<u32>>,
 }
   claim @links.size == @ends + 1

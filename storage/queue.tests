@@ -1,7 +1,7 @@
 type Member = u32 where it < 4
 type Step = add(Member) | remove(Member) | pop
 
-test "it behaves like a list with no repeats" (steps: List<Step>) {
+test "a queue behaves like a list with no repeats" (steps: List<Step>) {
   var queue = Queue.new(4), model = List<u32>()
   for step in steps {
     match step {

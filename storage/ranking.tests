@@ -3,7 +3,7 @@ type StayCount = u32 where 1 <= it <= 11
 type Few = u32 where it < 4
 type Change { stay: u8, phone: Few, packets: Few }
 
-test "its leader is the one that a search finds" (stays: StayCount, changes: List<Change>) {
+test "a ranking's leader is the one that a search finds" (stays: StayCount, changes: List<Change>) {
   var ranking = Ranking.new(stays), model = List<Entry>()
   for change in changes {
     entry = Entry { phone: change.phone, stay: change.stay % stays, packets: change.packets }

@@ -198,15 +198,15 @@ test "a tower agrees with the plain one, whatever it's told and in whatever orde
   check_agreement(seed, small_tower, travelers)
 }
 
-test "so does one that pushes packets out" (seed: u64) {
+test "a tower that pushes packets out agrees with the plain one" (seed: u64) {
   check_agreement(seed, Limits { ..small_tower, push_out: true }, travelers)
 }
 
-test "so does one whose phones mostly sleep, and compete for its pool" (seed: u64) {
+test "a tower whose sleeping phones compete for its pool agrees with the plain one" (seed: u64) {
   check_agreement(seed, Limits { ..small_tower, stays: 5, push_out: true }, sleepers)
 }
 
-test "so does one whose phones are given shares of their own" (seed: u64) {
+test "a tower whose phones have shares of their own agrees with the plain one" (seed: u64) {
   limits = Limits { ..small_tower, share: 3, stays: 4, push_out: each(false, true) }
   check_agreement(seed, limits, each(travelers, sleepers), sets_shares: true)
 }

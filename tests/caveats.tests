@@ -39,7 +39,7 @@ test "unless the tower is told of the switch, a lost marker's wait may never end
   expect tower.next_deadline() is none
 }
 
-test "until new traffic comes, only the old tower knows that it's too late to cancel" {
+test "until finish_arrival or a new packet, only the old tower knows it's too late to cancel" {
   var a = new_tower(), b = new_tower()
   at_a = a.attach(ann)
   send(edit a, at_a, [0, 1])

@@ -19,7 +19,7 @@ test "the fullest sleeping phone gives way to one that's awake, or the lowest of
   expect tower.counts.lost() == 3
 }
 
-test "the option is off by default, and then sleeping phones keep the pool" {
+test "push_out is off by default, and then sleeping phones keep the pool" {
   expect not Limits { slots: 6, share: 4, stays: 4, marker_timeout: 100ms }.push_out
   var tower = new_tower(slots: 6, share: 4, push_out: false)
   two = sleeper(edit tower, 2, [0, 1, 2, 3])

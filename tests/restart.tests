@@ -19,6 +19,10 @@ test "every call treats another buffer's id as that of a closed stay" {
   stale = before_restart.prepare_arrival(ann)
   stay = tower.prepare_arrival(bob)
   tower.wake(stay, none)
+
+  // This has to come before the first new packet, which starts the timeout anyway.
+  tower.finish_arrival(stale, at(0))
+  expect tower.next_deadline() is none
   send(edit tower, stay, [10])
 
   expect tower.detach(stale) fails :unknown_stay
@@ -30,6 +34,7 @@ test "every call treats another buffer's id as that of a closed stay" {
   expect tower.finish_move(stale, at(0)) succeeds
   for route in Route.all { tower.receive_marker(stale, route, at(0)) }
   expect not tower.deliver_to(stale, at(0), _ => {}) and tower.backlog(stale) is none
+  expect tower.pushed_out(stale) is none
 
   expect drain(edit tower, ms: 99) == [] and tower.backlog(stay)?.held == 1
   expect not tower.deliver_to(stale, at(100), _ => {})
