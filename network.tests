@@ -1,6 +1,7 @@
 // Tests that reach inside the network. Those that only call run are in tests/.
 
 import random
+import ./tests/scripts { Mix, random_events }
 
 // The tests of the whole network rely on faults being counted, so these show that they are.
 fn faults_after(sequences: [Int]) -> Int {
@@ -45,6 +46,12 @@ test "another packet's payload, or another phone's, shows in the report as a fau
   network.towers[0].receive(network.phones[0].stay.stay, :direct, 0, payload, start_of_run())
   report = network.play_out()
   expect report.sent == 5 and report.received == 5 and report.faults == 1
+}
+
+fn Network.act_if_due(edit self, events: [Event]) {
+  for event in events {
+    if event.at == @now { @act(event.phone, event.action) }
+  }
 }
 
 // A packet that a stay held, and the last time that it was seen to.
@@ -93,19 +100,19 @@ test "a silence on the air is a marker wait just if the packet that ends it was 
   seed: u64,
 ) {
   var rng = random.new(seed)
-  actions: List<Action> = [
-    :sleep,
-    :wake,
-    :wake,
-    :move_to(0),
-    :move_to(1),
-    :lose_marker(:direct),
-    :lose_marker(:forwarded),
-  ]
+  mix = Mix {
+    phones: 6,
+    destinations: [0, 1],
+    wake: 2.0,
+    move_to: 2.0,
+    cancel_move: 0.0,
+    lose_marker: 1.0,
+  }
+
   marker_timeout = rng.below(80) * 500us
   scenario = Scenario {
-    events: [],
-    phones: 6,
+    events: random_events(edit rng, mix, count: 80, span: 400ms),
+    phones: mix.phones,
     towers: 2,
     limits: Limits { slots: 256, slot_size: 12, share: 64, stays: 64, marker_timeout },
     packet_interval: 3ms,
@@ -119,10 +126,7 @@ test "a silence on the air is a marker wait just if the packet that ends it was 
 
   var watcher = Watcher { network: Network.new(scenario) }
   for _ in 0..400 {
-    if rng.chance(0.2) {
-      watcher.network.act(u32(rng.below(6)), actions[rng.below(actions.size)])
-    }
-
+    watcher.network.act_if_due(scenario.events)
     watcher.step()
   }
 
@@ -134,11 +138,14 @@ test "a silence on the air is a marker wait just if the packet that ends it was 
 }
 
 test "skipping the towers that have no stay changes nothing in the report" (seed: u64) {
+  var rng = random.new(seed)
+  mix = Mix { phones: 4, destinations: List.filled_by(12, n => u32(n)) }
+
   // Each send draws from one random series, so the towers' turns have to keep their order too.
   link = Link { delay: 5ms, jitter: 3ms, loss: 0.1, repeat: 0.1 }
   scenario = Scenario {
-    events: [],
-    phones: 4,
+    events: random_events(edit rng, mix, count: 60, span: 300ms),
+    phones: mix.phones,
     towers: 12,
     limits: Limits { slots: 64, slot_size: 12, share: 32, stays: 64, marker_timeout: 20ms },
     duration: 200ms,
@@ -148,21 +155,10 @@ test "skipping the towers that have no stay changes nothing in the report" (seed
     seed,
   }
 
-  var rng = random.new(seed), skipping = Network.new(scenario), plain = Network.new(scenario)
+  var skipping = Network.new(scenario), plain = Network.new(scenario)
   for _ in 0..300 {
-    if rng.chance(0.2) {
-      actions: List<Action> = [
-        :sleep,
-        :wake,
-        :cancel_move,
-        :move_to(u32(rng.below(scenario.towers))),
-      ]
-      action = actions[rng.below(actions.size)]
-      phone = u32(rng.below(scenario.phones))
-      skipping.act(phone, action)
-      plain.act(phone, action)
-    }
-
+    skipping.act_if_due(scenario.events)
+    plain.act_if_due(scenario.events)
     plain.towers_in_use = List.filled_by(scenario.towers, n => u32(n))
     plain.has_use_changed = false
     expect skipping.step() == plain.step() and skipping.next_due(none) == plain.next_due(none)

@@ -2,26 +2,19 @@
 
 import handover { Limits }
 import random
-import ../network { Action, Cause, Event, Interruption, Link, Scenario }
+import ../network { Cause, Event, Interruption, Link, Scenario }
+import ./scripts { Mix, random_events, scenario_of }
 
-const all_actions: List<Action> = [
-  :sleep,
-  :wake,
-  :move_to(1),
-  :cancel_move,
-  :lose_marker(:direct),
-  :lose_marker(:forwarded),
-]
+const naps = Mix { move_to: 0.0, cancel_move: 0.0 }
+const naps_and_moves = Mix {}
+const all_actions = Mix { lose_marker: 1.0 }
 
-// Up to 12 of these actions, some of which come after the traffic has stopped.
-fn random_scenario(seed: u64, actions: [Action]) -> Scenario {
+// It has up to 12 events, some of which come after the traffic has stopped.
+fn random_scenario(seed: u64, mix: Mix) -> Scenario {
   var rng = random.new(seed)
-  events = List.filled_by(rng.below(13), _ => {
-    Event { at: rng.below(150) * 1ms, action: actions[rng.below(actions.size)] }
-  })
-
+  count = rng.below(13)
   Scenario {
-    events,
+    events: random_events(edit rng, mix, count, span: 150ms),
     duration: 100ms,
     packet_interval: (1 + rng.below(9)) * 1ms,
     gateway_link: Link { delay: rng.below(40) * 1ms },
@@ -29,8 +22,8 @@ fn random_scenario(seed: u64, actions: [Action]) -> Scenario {
   }
 }
 
-fn check_unended_interruptions(seed: u64) {
-  report = network.run(random_scenario(seed, [:sleep, :wake, :move_to(1), :cancel_move]))
+fn check_unended_interruptions(scenario: Scenario) {
+  report = network.run(scenario)
   unended = report.interruptions.count(gap => not gap.has_ended)
   expect unended == Int(report.still_buffered > 0)
   expect report.interruptions.all(gap => gap.length >= 0s)
@@ -44,16 +37,34 @@ fn check_unended_interruptions(seed: u64) {
 test "a phone that's left waiting has an interruption that never ended, and no other does" (
   seed: u64,
 ) {
-  check_unended_interruptions(seed)
+  check_unended_interruptions(random_scenario(seed, naps_and_moves))
 }
 
 // This phone keeps moving to the same tower, until the copies in its stays there fill its share.
 test "a phone that only lost packets to its share isn't left waiting" {
-  check_unended_interruptions(15235159102679782781)
+  restless = scenario_of([
+    (0, :cancel_move),
+    (10, :wake),
+    (12, :cancel_move),
+    (18, :sleep),
+    (24, :move_to(1)),
+    (112, :move_to(1)),
+    (128, :sleep),
+    (147, :move_to(1)),
+    (148, :wake),
+  ])
+
+  check_unended_interruptions(Scenario {
+    ..restless,
+    duration: 100ms,
+    packet_interval: 1ms,
+    gateway_link: Link { delay: 38ms },
+    radio_packets_per_ms: 2,
+  })
 }
 
 test "naps cost the same, however far away the gateway is" (seed: u64) {
-  near = random_scenario(seed, [:sleep, :wake])
+  near = random_scenario(seed, naps)
   extra = 300ms
   far = Scenario {
     ..near,
@@ -78,7 +89,7 @@ fn interruptions_from(packet: Int, scenario: Scenario) -> List<(Cause, Duration)
 
 test "delaying a phone's first packet interrupts it just as delaying a later one does" (seed: u64) {
   scenario = Scenario {
-    ..random_scenario(seed, [:sleep, :wake, :move_to(1), :cancel_move]),
+    ..random_scenario(seed, naps_and_moves),
     packet_interval: each(2ms, 20ms, 1s),
   }
 

@@ -2,37 +2,24 @@
 
 import handover { Limits }
 import random
-import ../network { Action, Event, Link, Scenario }
+import ../network { Event, Link, Scenario }
+import ./scripts { Mix, random_events }
 
 const phones = 4
 
 // Events come about 20 ms apart for each phone, so most moves overlap another or are canceled. All
 // of the phones are awake in the end.
-fn random_events(seed: u64, loses_markers: Bool) -> List<Event> {
-  var rng = random.new(seed), events = List<Event>()
-  for _ in 0..60 {
-    action: Action = match rng.below(if loses_markers { 10 } else { 8 }) {
-      0 => :sleep
-      1..=2 => :wake
-      3 => :cancel_move
-      4..=7 => :move_to(u32(rng.below(3)))
-      8 => :lose_marker(:direct)
-      else => :lose_marker(:forwarded)
-    }
-
-    events.push(Event { at: rng.below(300) * 1ms, action, phone: u32(rng.below(phones)) })
-  }
-
+fn busy_scenario(seed: u64, loses_markers: Bool, marker_timeout: Duration) -> Scenario {
+  lose_marker = if loses_markers { 1.0 } else { 0.0 }
+  mix = Mix { phones, destinations: [0, 1, 2], wake: 2.0, move_to: 4.0, lose_marker }
+  var rng = random.new(seed)
+  var events = random_events(edit rng, mix, count: 60, span: 300ms)
   for phone in 0..phones {
     events.push(Event { at: 300ms, action: :wake, phone: u32(phone) })
   }
 
-  events
-}
-
-fn busy_scenario(seed: u64, loses_markers: Bool, marker_timeout: Duration) -> Scenario {
   Scenario {
-    events: random_events(seed, loses_markers),
+    events,
     phones,
     limits: Limits { slots: 1600, slot_size: 12, share: 400, stays: 64, marker_timeout },
     duration: 400ms,
