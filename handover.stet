@@ -9,6 +9,10 @@
 
 pub module
 
+// The spec functions that the claims are written in.
+part buffer/terms/stays, buffer/terms/holding, buffer/terms/admission, buffer/terms/order
+part buffer/terms/shares, buffer/terms/push_out, buffer/terms/forwarding
+
 import ./counts { add_drop }
 import ./phones { Account, Phones, no_packet }
 import ./storage/pool { Chain, Pool }
@@ -1128,361 +1132,4 @@ fn Buffer.mark_forwarded(edit self, index: u32) {
 fn Buffer.delivery(self, index: u32, slot: u32) -> Delivery {
   phone = @phones.account(@stays[index].account).phone
   Delivery { phone, sequence: @pool.sequence(slot), payload: @pool.payload(slot) }
-}
-
-// The claims above are written in these terms.
-
-spec fn Stay.is_open(self) -> Bool { @state is not :closed }
-
-spec fn Stay.is_on(self, account: Int) -> Bool { @is_open() and @account == account }
-
-spec fn Stay.size(self) -> Int { @forwarded.size + @ready.size + @held.size }
-
-// Whether it has a packet or its end marker to send to the next tower.
-spec fn Stay.can_forward(self) -> Bool {
-  if @ready.size > 0 {
-    @state is :leaving(_) | :left(_) | :ending(_)
-  } else {
-    @state is :ending(_) and not @is_holding
-  }
-}
-
-spec fn Buffer.is_for(self, stay: Stay, phone: u64) -> Bool {
-  stay.is_open() and @phones.accounts.get(stay.account) is some(account) and account.phone == phone
-}
-
-// All of a stay's slots, from its earliest packet to its latest.
-spec fn Buffer.slots_of(self, stay: Stay) -> [u32] {
-  @pool.slots_in(stay.forwarded) + @pool.slots_in(stay.ready) + @pool.slots_in(stay.held)
-}
-
-spec fn Buffer.is_open(self, index: u32) -> Bool { index < @stays.size and @stays[index].is_open() }
-
-spec fn Stay.is_overdue(self, now: MonotonicTime) -> Bool { @deadline is some(due) and due <= now }
-
-spec fn due_at(stays: [Stay], index: u32) -> MonotonicTime {
-  stays.get(index)?.deadline else MonotonicTime.distant_future()
-}
-
-// Whether the clock has come to this time, and every wait that's run out by then has ended.
-spec fn Buffer.has_reached(self, time: MonotonicTime) -> Bool {
-  @now == time and every stay in @stays { not stay.is_overdue(time) }
-}
-
-// The buffer as it would be if only time had passed.
-internal spec fn Buffer.advanced_to(self, now: MonotonicTime) -> Buffer {
-  var later = self
-  later.advance(now)
-  later
-}
-
-// Whether the two differ in nothing but their counts.
-internal spec fn Buffer.has_state_of(self, other: Buffer) -> Bool {
-  @has_stays_of(other) and identical(@to_forward, other.to_forward)
-}
-
-// The same, except that the turns to forward may differ too.
-spec fn Buffer.has_stays_of(self, other: Buffer) -> Bool {
-  identical(@stays, other.stays)
-    and identical(@pool, other.pool)
-    and identical(@phones, other.phones)
-    and identical(@vacant_stays, other.vacant_stays)
-    and identical(@to_deliver, other.to_deliver)
-    and identical(@timers, other.timers)
-    and identical(@ranking, other.ranking)
-    and @now == other.now
-}
-
-// Whether this is what the first stay in line has to send next: its earliest ready packet, or its
-// end marker once both streams have ended and it has nothing left. The marker has no number.
-internal spec fn Buffer.is_next_to_forward(
-  self,
-  to: Address,
-  sequence: Int?,
-  payload: [u8],
-) -> Bool {
-  index = @to_forward.members.first() else return false
-  stay = @stays.get(index) else return false
-  if sequence is none {
-    return stay.state == :ending(to) and not stay.is_holding and stay.size() == 0
-  }
-
-  slot = @pool.slots_in(stay.ready).first() else return false
-  stay.state.destination() == to
-    and slot < @pool.slot_count()
-    and sequence == @pool.sequence(slot)
-    and payload == @pool.bytes_of(slot)
-}
-
-internal spec fn Buffer.has_turn_to_forward(self) -> Bool { @to_forward.members.size > 0 }
-
-// Whether the first stay in line has gone to the back, and nothing else has changed.
-internal spec fn Buffer.has_only_used_turn(self, before: Buffer) -> Bool {
-  line = before.to_forward.members
-  index = line.first() else return false
-  @has_stays_of(before) and @counts == before.counts and @to_forward.members == line[1..] + [index]
-}
-
-// Whether the first stay in line has given up its earliest ready packet, or has closed if it had
-// none. Every other packet is still waiting where it was.
-internal spec fn Buffer.has_forwarded_one(self, before: Buffer) -> Bool {
-  sender = before.to_forward.members.first() else return false
-  @pool.has_packets_of(before.pool)
-    and @stays.size == before.stays.size
-    and every index, stay in @stays {
-      earlier = before.stays[index]
-      ready_before = before.pool.slots_in(earlier.ready)
-      has_sent_packet = index == sender and ready_before.size > 0
-      has_sent_marker = index == sender and ready_before.size == 0
-      stay.state == (if has_sent_marker { State.closed } else { earlier.state })
-        and @pool.slots_in(stay.ready) == ready_before[Int(has_sent_packet)..]
-        and @pool.slots_in(stay.held) == before.pool.slots_in(earlier.held)
-    }
-}
-
-spec fn Stay.holds_at(self, now: MonotonicTime) -> Bool {
-  @is_open() and @is_holding and not @is_overdue(now)
-}
-
-// If the stay was holding and its deadline hasn't come, it's still holding. Its deadline hasn't
-// moved, and if it's just been given one, that's a whole timeout away.
-spec fn Buffer.keeps_holding(self, before: Buffer, index: Int) -> Bool {
-  earlier = before.stays.get(index) else return true
-  stay = @stays.get(index) else return false
-  is_new_wait = earlier.deadline is none and stay.deadline == @now + @limits.marker_timeout
-  not earlier.holds_at(@now)
-    or (stay.is_open() and stay.is_holding and (stay.deadline == earlier.deadline or is_new_wait))
-}
-
-// Such a stay is also holding just the same slots.
-spec fn Buffer.keeps_held_slots(self, before: Buffer, index: Int) -> Bool {
-  earlier = before.stays.get(index) else return true
-  stay = @stays.get(index) else return false
-  not earlier.holds_at(@now) or @pool.slots_in(stay.held) == before.pool.slots_in(earlier.held)
-}
-
-// Both of those, and no wait has begun.
-spec fn Buffer.leaves_hold_alone(self, before: Buffer, index: Int) -> Bool {
-  earlier = before.stays.get(index) else return true
-  stay = @stays.get(index) else return false
-  not earlier.holds_at(@now)
-    or (stay.is_open()
-      and stay.is_holding
-      and stay.deadline == earlier.deadline
-      and @pool.slots_in(stay.held) == before.pool.slots_in(earlier.held))
-}
-
-internal spec fn Buffer.is_current(self, id: StayId) -> Bool {
-  id.start_number == @start_number
-    and @is_open(id.index)
-    and @stays[id.index].generation == id.generation
-}
-
-// Whether the stay is open, and is waiting for the old tower's marker.
-internal spec fn Buffer.is_waiting(self, id: StayId) -> Bool {
-  @is_current(id) and @stays[id.index].is_holding
-}
-
-// Whether that wait is over, or will have run out by this time.
-internal spec fn Buffer.ends_wait_by(self, id: StayId, time: MonotonicTime) -> Bool {
-  not @is_waiting(id) or @stays[id.index].is_overdue(time)
-}
-
-// One timeout after a call that gives this time.
-internal spec fn Buffer.timeout_from(self, now: MonotonicTime) -> MonotonicTime {
-  max(@now, now) + @limits.marker_timeout
-}
-
-// Whether each stay that's still holding has the deadline that it had, if it had one.
-internal spec fn Buffer.has_prolonged_no_wait(self, before: Buffer) -> Bool {
-  @stays.size == before.stays.size and every index, stay in @stays {
-    earlier = before.stays[index]
-    if earlier.is_open() and stay.is_open() and stay.is_holding {
-      earlier.is_holding and (earlier.deadline is none or stay.deadline == earlier.deadline)
-    }
-  }
-}
-
-// Whether the stay's phone is known to have this packet or a later one.
-spec fn Buffer.is_old_to_phone(self, index: u32, sequence: Int) -> Bool {
-  stay = @stays.get(index) else return false
-  @phones.accounts.get(stay.account) is some(account) and sequence <= account.last_received
-}
-
-internal spec fn Buffer.is_stay_of(self, id: StayId, phone: u64) -> Bool {
-  @is_current(id) and @is_for(@stays[id.index], phone)
-}
-
-// Whether the stay has the same slots ready, and after them this packet if it was queued. An idle
-// stay may have had the first one pushed out.
-spec fn Buffer.has_readied_only(
-  self,
-  before: Buffer,
-  index: u32,
-  verdict: Verdict,
-  sequence: Int,
-) -> Bool {
-  earlier = before.stays.get(index) else return false
-  stay = @stays.get(index) else return false
-  has_given_way = earlier.can_give_way() and stay.pushed_out > earlier.pushed_out
-  ready_before = before.pool.slots_in(earlier.ready)[Int(has_given_way)..]
-  ready = @pool.slots_in(stay.ready)
-  if verdict is not :queued { return ready == ready_before }
-  ready.last() is some(slot)
-    and ready == ready_before + [slot]
-    and slot < @pool.slot_count()
-    and @pool.sequence(slot) == sequence
-}
-
-// Whether one more packet has been received, and is a straggler only if its verdict says so.
-spec fn Buffer.has_counted(self, before: Buffer, verdict: Verdict) -> Bool {
-  @counts.received == before.counts.received + 1
-    and @counts.delivered == before.counts.delivered
-    and @counts.stragglers == before.counts.stragglers + Int(verdict == :dropped(:straggler))
-}
-
-// Whether it's awake, waiting for the old tower's end marker or moving. Any other open stay is
-// idle.
-spec fn Stay.is_active(self) -> Bool {
-  @state is :awake or @is_holding or @state.destination() is not none
-}
-
-spec fn Stay.can_give_way(self) -> Bool { not @is_active() and @size() > 0 }
-
-spec fn Buffer.is_at_share(self, index: u32) -> Bool {
-  stay = @stays.get(index) else return false
-  @phones.accounts.get(stay.account) is some(account) and account.slots_used == account.share
-}
-
-// Whether nothing was lost as over a share, unless the phone had used all of its own.
-internal spec fn Buffer.has_honored_share(
-  self,
-  before: Buffer,
-  index: u32,
-  verdict: Verdict,
-) -> Bool {
-  before.is_at_share(index)
-    or (verdict != :dropped(:over_share) and @counts.over_share == before.counts.over_share)
-}
-
-spec fn Buffer.phone_of(self, stay: Stay) -> Int {
-  @phones.accounts.get(stay.account)?.phone else 0
-}
-
-// Whether no idle stay has more packets than this one, or as many and a lower phone number.
-spec fn Buffer.is_fullest(self, index: Int) -> Bool {
-  stay = @stays.get(index) else return false
-  every other in @stays {
-    not other.can_give_way()
-      or other.size() < stay.size()
-      or (other.size() == stay.size() and @phone_of(stay) <= @phone_of(other))
-  }
-}
-
-// If an active stay was given a packet while an idle one could give way, nothing was lost to a full
-// pool. And unless its share was full, the packet didn't take the slot of another of its own.
-internal spec fn Buffer.has_spared_active_stay(
-  self,
-  before: Buffer,
-  index: u32,
-  verdict: Verdict,
-) -> Bool {
-  earlier = before.stays.get(index) else return false
-  stay = @stays.get(index) else return false
-  if not @limits.push_out or not earlier.is_active() { return true }
-  if every other in before.stays { not other.can_give_way() } { return true }
-  verdict != :dropped(:pool_full)
-    and @counts.pool_full == before.counts.pool_full
-    and (before.is_at_share(index)
-      or stay.size() == earlier.size() + Int(verdict is not :dropped(_)))
-}
-
-// Whether nothing was pushed out, or else one packet was, for one that had no room and has taken
-// its place. The stays' own counts rise by as much as the tower's.
-internal spec fn Buffer.has_traded_at_most_one(
-  self,
-  before: Buffer,
-  index: u32,
-  verdict: Verdict,
-) -> Bool {
-  pushed_out = @counts.pushed_out - before.counts.pushed_out
-  is_trade = @limits.push_out
-    and (before.is_at_share(index) or before.pool.vacant_slots() == 0)
-    and verdict is not :dropped(_)
-    and @pool.vacant_slots() == before.pool.vacant_slots()
-
-  (pushed_out == 0 or (pushed_out == 1 and is_trade))
-    and @stays.sum(stay => stay.pushed_out)
-      == before.stays.sum(stay => stay.pushed_out) + pushed_out
-}
-
-// Whether the stay had a packet pushed out only if it was idle. If the new packet was for another
-// stay, this one has the slots that it had, except that the fullest may have lost its first one to
-// a phone that was within its share.
-internal spec fn Buffer.has_only_given_way(self, before: Buffer, index: Int, to: u32) -> Bool {
-  earlier = before.stays.get(index) else return false
-  stay = @stays.get(index) else return false
-  lost = stay.pushed_out - earlier.pushed_out
-  if lost != 0 and not (lost == 1 and earlier.can_give_way()) { return false }
-  if index == to { return true }
-
-  ready_before = before.pool.slots_in(earlier.ready)
-  (lost == 0 or (before.is_fullest(index) and not before.is_at_share(to)))
-    and lost <= ready_before.size
-    and @pool.slots_in(stay.ready) == ready_before[lost..]
-    and @pool.slots_in(stay.held) == before.pool.slots_in(earlier.held)
-    and @pool.slots_in(stay.forwarded) == before.pool.slots_in(earlier.forwarded)
-}
-
-// What the passing of time leaves as it was.
-spec fn Buffer.has_only_waited(self, before: Buffer) -> Bool {
-  @counts.stragglers == before.counts.stragglers
-    and @counts.delivered == before.counts.delivered
-    and @counts.pushed_out == before.counts.pushed_out
-    and @stays.size == before.stays.size
-    and every index, stay in @stays {
-      earlier = before.stays[index]
-      stay.is_open() == earlier.is_open()
-        and stay.generation == earlier.generation
-        and stay.account == earlier.account
-        and (not stay.is_holding
-          or (earlier.is_holding
-            and stay.deadline == earlier.deadline
-            and @pool.slots_in(stay.ready) == before.pool.slots_in(earlier.ready)))
-    }
-}
-
-// Whether the stays differ only in what's ready or forwarded.
-spec fn Buffer.has_holds_of(self, before: Buffer) -> Bool {
-  @stays.size == before.stays.size and every index, stay in @stays {
-    earlier = before.stays[index]
-    identical(stay, Stay { ..earlier, ready: stay.ready, forwarded: stay.forwarded })
-      and @pool.slots_in(stay.held) == before.pool.slots_in(earlier.held)
-  }
-}
-
-// Whether the same phones have the same accounts, with the same last numbers.
-spec fn Buffer.has_numbers_of(self, before: Buffer) -> Bool {
-  identical(@phones.by_phone, before.phones.by_phone)
-    and @phones.accounts.size == before.phones.accounts.size
-    and every index, account in @phones.accounts {
-      earlier = before.phones.accounts[index]
-      account.phone == earlier.phone and account.last_received == earlier.last_received
-    }
-}
-
-// The same, except that one account's last number has been raised to this one, if it was lower.
-spec fn Buffer.has_noted(self, before: Buffer, noted: u32, sequence: Int) -> Bool {
-  identical(@phones.by_phone, before.phones.by_phone)
-    and @phones.accounts.size == before.phones.accounts.size
-    and every index, account in @phones.accounts {
-      earlier = before.phones.accounts[index]
-      account.phone == earlier.phone
-        and account.last_received
-          == if index == noted {
-            max(earlier.last_received, sequence)
-          } else {
-            earlier.last_received
-          }
-    }
 }
