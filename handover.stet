@@ -166,9 +166,9 @@ pub fn Buffer.sleep(edit self, id: StayId) fails Refusal {
 // if it has had any, and is only sent later ones. Earlier ones that were ready are freed.
 pub fn Buffer.wake(edit self, id: StayId, last_received: Sequence?) fails Refusal {
   claim if succeeds and last_received is some(last) {
-    @has_noted(old self, @stays[id.index].account, last)
+    @has_raised_last_number(old self, @stays[id.index].account, last)
   } else {
-    @has_numbers_of(old self)
+    @keeps_last_numbers(old self)
   }
 
   index = @find(id) else fail :unknown_stay
@@ -219,7 +219,7 @@ pub fn Buffer.finish_arrival(edit self, id: StayId, now: MonotonicTime) {
   claim if before.is_waiting(id) and before.stays[id.index].deadline is none {
     @is_waiting(id) and @stays[id.index].deadline == (old self).timeout_from(now)
   } else {
-    @has_state_of(before)
+    @differs_only_in_counts(before)
   }
 
   // Telling moves no deadline, whichever marker it's for.
@@ -373,13 +373,13 @@ pub fn Buffer.receive_marker(edit self, id: StayId, route: Route, now: Monotonic
 // Ends the waits that have run out. Every call that takes the time does this first. A time that's
 // earlier than one before it counts as that one, since the buffer's clock never goes back.
 pub fn Buffer.advance(edit self, now: MonotonicTime) {
-  claim @has_only_waited(old self) and @has_numbers_of(old self)
+  claim @has_only_waited(old self) and @keeps_last_numbers(old self)
   claim @has_reached(max(old @now, now))
   claim never allocates
 
   @now = max(@now, now)
   while @timers.first() is some(index) and @stays[index].deadline is some(due) and due <= @now {
-    invariant @has_only_waited(old self) and @has_numbers_of(old self)
+    invariant @has_only_waited(old self) and @keeps_last_numbers(old self)
     invariant every other in 0..@stays.size { @leaves_hold_alone(old self, other) }
 
     @counts.marker_timeouts += 1

@@ -64,7 +64,7 @@ pub fn forward_next(edit tower: Buffer, now: MonotonicTime, is_link_up: Bool) ->
 
   // Only a send that succeeds takes a packet from a stay, or closes one.
   claim if result.is_empty() {
-    tower.has_state_of(before)
+    tower.differs_only_in_counts(before)
   } else if is_link_up {
     tower.has_forwarded_one(before)
   } else {
@@ -232,7 +232,7 @@ fn make(edit tower: Buffer, call: Call) -> Heard? fails Refusal {
   // stay. Time still passes.
   claim if call.address() is some((id, time)) and id.start_number != old tower.start_number {
     (fails or result is none)
-      and tower.has_state_of(
+      and tower.differs_only_in_counts(
         if time is some(now) { (old tower).advanced_to(now) } else { old tower }
       )
   }

@@ -6,7 +6,7 @@ fn Buffer.receive_direct(edit self, index: u32, sequence: Sequence, payload: [u8
   proved require @is_open(index)
 
   claim @has_readied_only(old self, index, result, sequence)
-  claim @has_counted(old self, result) and @has_numbers_of(old self)
+  claim @has_counted(old self, result) and @keeps_last_numbers(old self)
   claim @keeps_holding(old self, index)
   claim every other, stay in @stays { stay.is_holding == (old @stays)[other].is_holding }
   claim if (old self).is_old_to_phone(index, sequence) {
@@ -55,7 +55,7 @@ fn Buffer.receive_forwarded(edit self, index: u32, sequence: Sequence, payload: 
   proved require @is_open(index)
 
   claim @has_readied_only(old self, index, result, sequence)
-  claim @has_counted(old self, result) and @has_numbers_of(old self)
+  claim @has_counted(old self, result) and @keeps_last_numbers(old self)
   claim @keeps_holding(old self, index)
   claim every other, stay in @stays { stay.is_holding == (old @stays)[other].is_holding }
   claim if (old self).is_old_to_phone(index, sequence) {

@@ -22,16 +22,16 @@ fn Buffer.take_in_turn(edit self) -> (u32, u32)? {
     @is_open(index)
       and slot < @limits.slots
       and (old @phones).accounts[account].last_received < @pool.sequence(slot)
-      and @has_noted(old self, account, @pool.sequence(slot))
+      and @has_raised_last_number(old self, account, @pool.sequence(slot))
   } else {
-    @has_numbers_of(old self)
+    @keeps_last_numbers(old self)
   }
 
   claim @counts.delivered == old @counts.delivered + Int(result is not none)
-  claim @has_holds_of(old self)
+  claim @stays_differ_only_in_ready_and_forwarded(old self)
 
   while @to_deliver.pop() is some(index) {
-    invariant @has_numbers_of(old self) and @counts.delivered == old @counts.delivered
+    invariant @keeps_last_numbers(old self) and @counts.delivered == old @counts.delivered
 
     if @take_for_radio(index) is some(slot) { return (index, slot) }
   }
@@ -56,16 +56,16 @@ fn Buffer.take_for_radio(edit self, index: u32) -> u32? {
   }
 
   claim if result is some(slot) {
-    @has_noted(old self, account_index, @pool.sequence(slot))
+    @has_raised_last_number(old self, account_index, @pool.sequence(slot))
   } else {
-    @has_numbers_of(old self)
+    @keeps_last_numbers(old self)
   }
 
   claim @counts.delivered == old @counts.delivered + Int(result is not none)
 
   // It was ready, and so wasn't being held.
   claim if result is some(slot) { ready_before.has(slot) and slot < @limits.slots }
-  claim @has_holds_of(old self)
+  claim @stays_differ_only_in_ready_and_forwarded(old self)
   claim never allocates
 
   edit stay = @stays[index]
@@ -94,7 +94,7 @@ fn Buffer.delivery(self, index: u32, slot: u32) -> Delivery {
 // Frees the ready packets that the phone turns out to have, so that they don't use up its share.
 fn Buffer.free_already_received(edit self, index: u32) {
   proved require @is_open(index), @stays[index].state is :awake
-  claim @has_holds_of(old self) and @has_numbers_of(old self)
+  claim @stays_differ_only_in_ready_and_forwarded(old self) and @keeps_last_numbers(old self)
 
   // No packet that the phone lacks is freed.
   claim every slot in (old @pool).slots_in(old @stays[index].ready) {
@@ -125,7 +125,7 @@ fn Buffer.next_forward(self, index: u32) -> Forward {
 // Takes the packet at the front of the stay, now that it has been sent.
 fn Buffer.mark_forwarded(edit self, index: u32) {
   proved require @is_open(index), not @to_forward.has(index), not @stays[index].is_idle()
-  claim @has_holds_of(old self) and @pool.has_packets_of(old @pool)
+  claim @stays_differ_only_in_ready_and_forwarded(old self) and @pool.has_packets_of(old @pool)
   claim every other, stay in @stays {
     @pool.slots_in(stay.ready)
       == (old @pool).slots_in((old @stays)[other].ready)[Int(other == index)..]

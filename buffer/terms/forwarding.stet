@@ -38,7 +38,9 @@ internal spec fn Buffer.is_next_to_forward(
 internal spec fn Buffer.has_only_used_turn(self, before: Buffer) -> Bool {
   line = before.to_forward.members
   index = line.first() else return false
-  @has_stays_of(before) and @counts == before.counts and @to_forward.members == line[1..] + [index]
+  @differs_only_in_counts_and_forward_turns(before)
+    and @counts == before.counts
+    and @to_forward.members == line[1..] + [index]
 }
 
 // Whether the first stay in line has given up its earliest ready packet, or has closed if it had

@@ -67,14 +67,14 @@ spec fn Buffer.keeps_holding(self, before: Buffer, index: Int) -> Bool {
     or (stay.is_open() and stay.is_holding and (stay.deadline == earlier.deadline or is_new_wait))
 }
 
-// Such a stay is also holding just the same slots.
+// If the stay was holding and its deadline hasn't come, it holds just the slots that it did.
 spec fn Buffer.keeps_held_slots(self, before: Buffer, index: Int) -> Bool {
   earlier = before.stays.get(index) else return true
   stay = @stays.get(index) else return false
   not earlier.holds_at(@now) or @pool.slots_in(stay.held) == before.pool.slots_in(earlier.held)
 }
 
-// Both of those, and no wait has begun.
+// Both keeps_holding and keeps_held_slots are true, and the stay hasn't been given a deadline.
 spec fn Buffer.leaves_hold_alone(self, before: Buffer, index: Int) -> Bool {
   earlier = before.stays.get(index) else return true
   stay = @stays.get(index) else return false
@@ -96,7 +96,7 @@ internal spec fn Buffer.has_prolonged_no_wait(self, before: Buffer) -> Bool {
 }
 
 // Whether the stays differ only in what's ready or forwarded.
-spec fn Buffer.has_holds_of(self, before: Buffer) -> Bool {
+spec fn Buffer.stays_differ_only_in_ready_and_forwarded(self, before: Buffer) -> Bool {
   @stays.size == before.stays.size and every index, stay in @stays {
     earlier = before.stays[index]
     identical(stay, Stay { ..earlier, ready: stay.ready, forwarded: stay.forwarded })

@@ -9,7 +9,7 @@ spec fn Buffer.is_old_to_phone(self, index: u32, sequence: Int) -> Bool {
 }
 
 // Whether the same phones have the same accounts, with the same last numbers.
-spec fn Buffer.has_numbers_of(self, before: Buffer) -> Bool {
+spec fn Buffer.keeps_last_numbers(self, before: Buffer) -> Bool {
   identical(@phones.by_phone, before.phones.by_phone)
     and @phones.accounts.size == before.phones.accounts.size
     and every index, account in @phones.accounts {
@@ -18,8 +18,8 @@ spec fn Buffer.has_numbers_of(self, before: Buffer) -> Bool {
     }
 }
 
-// The same, except that one account's last number has been raised to this one, if it was lower.
-spec fn Buffer.has_noted(self, before: Buffer, noted: u32, sequence: Int) -> Bool {
+// Like keeps_last_numbers, except that one account's has been raised to this one, if it was lower.
+spec fn Buffer.has_raised_last_number(self, before: Buffer, noted: u32, sequence: Int) -> Bool {
   identical(@phones.by_phone, before.phones.by_phone)
     and @phones.accounts.size == before.phones.accounts.size
     and every index, account in @phones.accounts {

@@ -30,12 +30,12 @@ spec fn Buffer.slots_of(self, stay: Stay) -> [u32] {
 }
 
 // Whether the two differ in nothing but their counts.
-internal spec fn Buffer.has_state_of(self, other: Buffer) -> Bool {
-  @has_stays_of(other) and identical(@to_forward, other.to_forward)
+internal spec fn Buffer.differs_only_in_counts(self, other: Buffer) -> Bool {
+  @differs_only_in_counts_and_forward_turns(other) and identical(@to_forward, other.to_forward)
 }
 
-// The same, except that the turns to forward may differ too.
-spec fn Buffer.has_stays_of(self, other: Buffer) -> Bool {
+// Whether the two differ in nothing but their counts, and which stays are in line to forward.
+spec fn Buffer.differs_only_in_counts_and_forward_turns(self, other: Buffer) -> Bool {
   identical(@stays, other.stays)
     and identical(@pool, other.pool)
     and identical(@phones, other.phones)
