@@ -130,15 +130,7 @@ pub type Buffer {
     every index in 0..@stays.size { @leaves_hold_alone(old self, index) }
   }
 
-  // Once a stay has stopped holding, it never starts again, so no later call lets stragglers in.
-  claim every pub method {
-    every index, stay in @stays {
-      earlier = (old @stays)[index]
-      if earlier.is_open() and stay.is_holding { earlier.is_holding }
-    }
-  }
-
-  // No call gives the old tower's marker more time.
+  // No call gives the old tower's marker more time, or lets stragglers in once the wait is over.
   claim every pub method { @has_prolonged_no_wait(old self) }
 
   // While a phone has a stay here, only waking or a delivery changes its last number, and they only

@@ -85,12 +85,14 @@ spec fn Buffer.leaves_hold_alone(self, before: Buffer, index: Int) -> Bool {
       and @pool.slots_in(stay.held) == before.pool.slots_in(earlier.held))
 }
 
-// Whether each stay that's still holding has the deadline that it had, if it had one.
+// Whether no open stay has gone back to holding, and each that's still waiting has the deadline
+// that it had, if it had one. A stay loses its deadline as it closes.
 internal spec fn Buffer.has_prolonged_no_wait(self, before: Buffer) -> Bool {
   @stays.size == before.stays.size and every index, stay in @stays {
     earlier = before.stays[index]
-    if earlier.is_open() and stay.is_open() and stay.is_holding {
-      earlier.is_holding and (earlier.deadline is none or stay.deadline == earlier.deadline)
+    keeps_deadline = earlier.deadline is none or stay.deadline == earlier.deadline
+    if earlier.is_open() and stay.is_holding {
+      earlier.is_holding and (keeps_deadline or not stay.is_open())
     }
   }
 }
