@@ -46,7 +46,7 @@ fn Buffer.receive_direct(edit self, index: u32, sequence: Sequence, payload: [u8
   }
 
   @pool.push(edit stay.ready, sequence, payload)
-  if @limits.push_out { rank(edit @ranking, index, stay, @phones) }
+  rank(edit @ranking, index, stay, @phones, @limits)
   @schedule(index)
   :queued
 }

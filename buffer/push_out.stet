@@ -28,7 +28,7 @@ fn Buffer.make_room(edit self, index: u32) {
   @phones.refund(stay.account, 1)
   stay.pushed_out += 1
   @counts.pushed_out += 1
-  rank(edit @ranking, loser, stay, @phones)
+  rank(edit @ranking, loser, stay, @phones, @limits)
 }
 
 // Which stay gives up a slot to a packet for this one. Returns none if there's room already, or if
@@ -49,8 +49,10 @@ fn Buffer.stay_to_give_way(self, index: u32) -> u32? {
   if stay.is_idle() and fullest.packets < Int(stay.ready.size) + 2 { itself } else { fullest.stay }
 }
 
-// Brings the ranking up to date, after a change to the stay's idle packets.
-fn rank(edit ranking: Ranking, index: u32, stay: Stay, phones: Phones) {
+// Brings the ranking up to date, after a change to the stay's idle packets. If a call is missing,
+// Buffer's claims can't be proved. A method can't do this, since they have to hold when it starts.
+inline fn rank(edit ranking: Ranking, index: u32, stay: Stay, phones: Phones, limits: Limits) {
+  if not limits.push_out { return }
   phone = phones.account(stay.account).phone
   ranking.update(Entry { phone, stay: index, packets: stay.idle_packets() })
 }

@@ -85,7 +85,7 @@ inline fn Buffer.set_state(edit self, index: u32, state: State) {
   @stays[index].state = state
   if state is not :awake { @to_deliver.remove(index) }
   if state.destination() is none { @to_forward.remove(index) }
-  if @limits.push_out { rank(edit @ranking, index, @stays[index], @phones) }
+  rank(edit @ranking, index, @stays[index], @phones, @limits)
   @schedule(index)
 }
 
@@ -112,7 +112,7 @@ fn Buffer.abandon(edit self, index: u32) {
   prove identical(@stays, (old @stays).with_item_at(index, stay))
   @phones.refund(stay.account, freed)
   if stay.was_canceled { @counts.canceled += freed } else { @counts.discarded += freed }
-  if @limits.push_out { rank(edit @ranking, index, stay, @phones) }
+  rank(edit @ranking, index, stay, @phones, @limits)
   @close(index)
 }
 

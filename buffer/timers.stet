@@ -26,7 +26,7 @@ fn Buffer.stop_holding(edit self, index: u32) {
   edit stay = @stays[index]
   @pool.splice(edit stay.ready, edit stay.held)
   stay.is_holding = false
-  if @limits.push_out { rank(edit @ranking, index, stay, @phones) }
+  rank(edit @ranking, index, stay, @phones, @limits)
   @stop_timer(index)
   if @stays[index].state is :left(_) { @start_timer(index) }
   @schedule(index)
