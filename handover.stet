@@ -343,9 +343,11 @@ pub fn Buffer.receive(
 
   @advance(now)
   index = @find(id) else return @drop(@reason_for_closed(id, route))
+
+  // Naming the route gives each its own inlined copy of admit, which is faster.
   match route {
-    :direct => @receive_direct(index, sequence, payload)
-    :forwarded => @receive_forwarded(index, sequence, payload)
+    :direct => @admit(index, :direct, sequence, payload)
+    :forwarded => @admit(index, :forwarded, sequence, payload)
   }
 }
 

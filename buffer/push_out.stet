@@ -22,6 +22,8 @@ fn Buffer.make_room(edit self, index: u32) {
   // Whenever a packet goes, the stay has room for the new one.
   claim identical(self, old self) or (not @is_at_share(index) and @pool.vacant_slots() > 0)
 
+  claim every other in 0..@stays.size { @has_only_given_way(old self, other, to: index) }
+
   loser = @stay_to_give_way(index) else return
   edit stay = @stays[loser]
   _ = @pool.free_first(edit stay.ready)

@@ -2,8 +2,9 @@
 
 part of handover
 
-// Gives the stay a turn to send, if it has anything to send.
-fn Buffer.schedule(edit self, index: u32) {
+// Gives the stay a turn to send, if it has anything to send. Unless this is inlined, receive is
+// slower.
+inline fn Buffer.schedule(edit self, index: u32) {
   stay = @stays[index]
   has_packet = not stay.ready.is_empty()
   match stay.state {
