@@ -6,6 +6,7 @@ pub module
 
 import ./handover { Address, Buffer, Counts, Delivery, Limits, Refusal, Route }
 import ./simulation/links { InFlight }
+import ./simulation/silence { Silence }
 
 pub type Chance = links.Chance
 
@@ -133,12 +134,7 @@ type Phone {
   markers_to_lose: List<Route> = [],
   received: Int = 0,
   last_received: Int? = none,
-  silent_since: Duration,
-  outage: Cause? = none,             // Why it has been off the air since its last packet.
-  outage_in_traffic: Cause? = none,  // The same, leaving out what it did once the traffic was over.
-
-  // Its packets that have been held during this silence, by the stay that held them.
-  held: Map<Address, Set<Int>> = Map(),
+  silence: Silence,
 }
 
 type Packet { to: Address, route: Route, phone: u32, sequence: Int, payload: List<u8> }
@@ -182,7 +178,7 @@ fn Network.new(scenario: Scenario) -> Network fails Refusal {
     network.phones.push(Phone {
       stay,
       gateway_sends_to: stay,
-      silent_since: scenario.gateway_link.delay,
+      silence: Silence.new(phone, scenario),
     })
   }
 
@@ -193,29 +189,21 @@ fn start_of_run() -> MonotonicTime { MonotonicTime.distant_past() }
 
 fn Network.clock(self) -> MonotonicTime { start_of_run() + @now }
 
-fn Network.end_of_traffic(self) -> Duration { @scenario.duration + @scenario.gateway_link.delay }
-
 fn Network.act(edit self, number: u32, action: Action) fails Refusal {
   edit phone = @phones[number]
+  is_between_towers = phone.moving_to is not none
+  phone.silence.note_action(action, phone.is_asleep, is_between_towers, @now, @scenario)
   match action {
-    :sleep => {
-      phone.is_asleep = true
-      phone.outage = phone.outage else :sleep
-    }
+    :sleep => phone.is_asleep = true
     :wake => phone.is_asleep = false
     :move_to(tower) => {
-      if not phone.is_asleep { phone.outage = :move }
       @call_off_move(number)
       @begin_move(number, tower)
     }
-    :cancel_move => {
-      if phone.moving_to is not none and not phone.is_asleep { phone.outage = :canceled_move }
-      @call_off_move(number)
-    }
+    :cancel_move => @call_off_move(number)
     :lose_marker(route) => phone.markers_to_lose.push(route)
   }
 
-  if @now < @end_of_traffic() { @phones[number].outage_in_traffic = @phones[number].outage }
   @tell_tower(number)
 }
 
@@ -355,43 +343,42 @@ fn Network.receive_at_tower(edit self, packet: Packet) {
   edit tower = @towers[packet.to.tower]
   verdict = tower.receive(packet.to.stay, packet.route, packet.sequence, packet.payload, now)
   if verdict is :held {
-    @phones[packet.phone].held.get_or_insert(packet.to, Set()).add(packet.sequence)
+    @phones[packet.phone].silence.note_held(packet.to, packet.sequence)
   }
 
   @report.most_slots_for_one_phone =
     max(@report.most_slots_for_one_phone, tower.slots_used_by(packet.phone))
 }
 
-// Returns true if the tower used all of this tick's capacity, and so may have more to send.
+// Sends to phones. Returns true if the tower used all of the tick's capacity on its radio.
 fn Network.use_radio(edit self, tower: Int) -> Bool {
   now = @clock()
   for _ in 0..@scenario.radio_packets_per_ms {
-    var listener: u32? = none
+    var heard: (u32, Int)? = none
     _ = @towers[tower].deliver_next(now, packet => {
-      listener = u32(packet.phone)
-      @phones[u32(packet.phone)].hear(packet, @now, @scenario, edit @report)
+      heard = (u32(packet.phone), packet.sequence)
+      @phones[u32(packet.phone)].hear(packet, edit @report)
     })
 
-    phone = listener else return false
-    @forget_ended_holds(phone)
+    (phone, sequence) = heard else return false
+    @end_silence(phone, sequence)
   }
 
   true
 }
 
-// A new silence has begun, and only a hold that's still going on can be to blame for it.
-fn Network.forget_ended_holds(edit self, number: u32) {
-  if @phones[number].held.is_empty() { return }
-  now = @clock()
-  @phones[number].held.retain((holder, _) => {
+fn Network.end_silence(edit self, number: u32, sequence: Int) {
+  ended = @phones[number].silence.end(sequence, @now, @scenario, holder => {
     // The wait may run out just now, at a tower that hasn't had its turn in this tick.
     edit tower = @towers[holder.tower]
-    tower.advance(now)
+    tower.advance(start_of_run() + @now)
     tower.backlog(holder.stay) is some(backlog) and backlog.held > 0
   })
+
+  if ended is some(interruption) { @report.interruptions.push(interruption) }
 }
 
-// The same, for the link to other towers.
+// Sends to other towers. Returns true if this one used all of the tick's capacity on its link.
 fn Network.forward(edit self, tower: Int) -> Bool {
   now = @clock()
   for _ in 0..@scenario.forwarded_packets_per_ms {
@@ -414,51 +401,20 @@ fn Network.forward(edit self, tower: Int) -> Bool {
   true
 }
 
-fn Phone.hear(edit self, packet: Delivery, now: Duration, scenario: Scenario, edit report: Report) {
+fn Phone.hear(edit self, packet: Delivery, edit report: Report) {
   number = u32(packet.phone)
   is_stale = @last_received is some(last) and packet.sequence <= last
   if is_stale or packet.payload != payload_for(number, packet.sequence) { report.faults += 1 }
-
-  was_held = @held.any((_, sequences) => sequences.has(packet.sequence))
-  cause = @outage.take() else if was_held { Cause.marker_wait } else { Cause.traffic }
-  silence = Interruption {
-    phone: number,
-    cause,
-    began: @silent_since,
-    length: now - @silent_since,
-    has_ended: true,
-  }
-
-  if @notices(silence, scenario) { report.interruptions.push(silence) }
   @received += 1
-  @silent_since = now
-  @outage_in_traffic = none
   if not is_stale { @last_received = packet.sequence }
 }
 
-fn Phone.notices(self, silence: Interruption, scenario: Scenario) -> Bool {
-  // The first silence begins when a packet is due, so all of it is delay. But phones that share a
-  // radio can't all be first.
-  if @received == 0 and silence.cause is not :traffic { return silence.length > scenario.tolerance }
-  silence.length > scenario.packet_interval + scenario.tolerance
-}
-
 fn Network.finish(take self) -> Report {
-  end_of_traffic = @end_of_traffic()
   var report = take @report
   for number, phone in @phones {
-    // What the phone did once the traffic was over only matters if that left packets waiting.
-    is_waiting = @towers[phone.stay.tower].slots_used_by(u64(number)) > 0
-    outage = if is_waiting { phone.outage } else { phone.outage_in_traffic }
-    silence = Interruption {
-      phone: u32(number),
-      cause: outage else :traffic,
-      began: phone.silent_since,
-      length: max(end_of_traffic - phone.silent_since, 0s),
-      has_ended: false,
-    }
-
-    if is_waiting or phone.notices(silence, @scenario) { report.interruptions.push(silence) }
+    has_packets_waiting = @towers[phone.stay.tower].slots_used_by(u64(number)) > 0
+    unended = phone.silence.unended(has_packets_waiting, @scenario)
+    if unended is some(interruption) { report.interruptions.push(interruption) }
   }
 
   report.interruptions.sort_by(interruption => interruption.began)

@@ -9,7 +9,7 @@ fn faults_after(sequences: [Int]) -> Int {
   for sequence in sequences {
     payload = payload_for(0, sequence)
     packet = Delivery { phone: 0, sequence, payload }
-    network.phones[0].hear(packet, 0s, network.scenario, edit network.report)
+    network.phones[0].hear(packet, edit network.report)
   }
 
   network.finish().faults
@@ -85,7 +85,7 @@ fn Watcher.step(edit self) {
     }
   }
 
-  silences = network.phones.map(phone => phone.silent_since)
+  silences = network.phones.map(phone => phone.silence.began)
   _ = network.step()
   for sighting in @sightings {
     number = sighting.packet.phone
