@@ -6,6 +6,7 @@ pub module
 
 import ./handover { Address, Buffer, Counts, Delivery, Limits, Refusal, Route }
 import ./simulation/links { InFlight }
+import ./simulation/rota { Rota }
 import ./simulation/silence { Silence }
 
 pub type Chance = links.Chance
@@ -150,12 +151,7 @@ type Message =
 type Network {
   scenario: Scenario,
   towers: List<Buffer>,
-
-  // Only the towers that have a stay get turns, in rising order. When a tower gets its first stay
-  // or loses its last, has_use_changed says that the next tick has to tidy this list.
-  towers_in_use: List<u32>,
-  has_use_changed: Bool = true,
-
+  rota: Rota,
   phones: List<Phone> = [],
   phone_of: Map<Address, u32> = Map(),  // For each stay that a phone has moved to.
   in_flight: InFlight<Message>,
@@ -168,7 +164,7 @@ fn Network.new(scenario: Scenario) -> Network fails Refusal {
   var network = Network {
     scenario,
     towers: List.filled_by(scenario.towers, n => Buffer.new(scenario.limits, start_number: u64(n))),
-    towers_in_use: List.filled_by(scenario.towers, n => u32(n)),
+    rota: Rota.new(scenario.towers),
     in_flight: InFlight<Message>.new(scenario.seed),
   }
 
@@ -220,11 +216,7 @@ fn Network.tell_tower(edit self, number: u32) fails Refusal {
 }
 
 fn Network.begin_move(edit self, number: u32, tower: u32) fails Refusal {
-  if not @towers[tower].has_open_stay() {
-    @towers_in_use.push(tower)
-    @has_use_changed = true
-  }
-
+  @rota.enroll(tower, @towers[tower])
   from = @phones[number].stay
   to = Address { tower, stay: @towers[tower].prepare_arrival(number) }
   @towers[from.tower].begin_move(from.stay, to)
@@ -238,35 +230,29 @@ fn Network.call_off_move(edit self, number: u32) fails Refusal {
   to = @phones[number].moving_to.take() else return
   @towers[from.tower].cancel_move(from.stay)
   @towers[to.tower].cancel_arrival(to.stay)
-  @has_use_changed |= not @towers[to.tower].has_open_stay()
 }
 
 // Runs one tick, and returns whether there may be more to send in the next.
 fn Network.step(edit self) -> Bool fails Refusal {
   @send_from_gateway()
   while @in_flight.next_arrival(@now) is some(message) { @handle(message) }
-  if @has_use_changed { @tidy_towers_in_use() }
+  @rota.tidy(@towers)
 
+  now = @clock()
   var is_busy = false
-  for position in 0..@towers_in_use.size {
-    tower = @towers_in_use[position]
-    is_busy |= @use_radio(tower)
-    is_busy |= @forward(tower)
+  for position in 0..@rota.numbers.size {
+    tower = @rota.numbers[position]
+    is_busy |= @use_radio(tower, now)
+    is_busy |= @forward(tower, now)
+    @rota.end_turn(@towers[tower])
   }
 
   is_busy
 }
 
-fn Network.tidy_towers_in_use(edit self) {
-  @towers_in_use.retain(tower => @towers[tower].has_open_stay())
-  @towers_in_use.sort()
-  @towers_in_use.dedup()
-  @has_use_changed = false
-}
-
 // The time of the next event, packet, arrival or timeout, if there is one.
 fn Network.next_due(self, next_event: Duration?) -> Duration? {
-  var times = @towers_in_use.filter_map(
+  var times = @rota.numbers.filter_map(
     tower => @towers[tower].next_deadline().map(due => due - start_of_run())
   )
   if @in_flight.next_due() is some(due) { times.push(due) }
@@ -351,8 +337,7 @@ fn Network.receive_at_tower(edit self, packet: Packet) {
 }
 
 // Sends to phones. Returns true if the tower used all of the tick's capacity on its radio.
-fn Network.use_radio(edit self, tower: Int) -> Bool {
-  now = @clock()
+fn Network.use_radio(edit self, tower: Int, now: MonotonicTime) -> Bool {
   for _ in 0..@scenario.radio_packets_per_ms {
     var heard: (u32, Int)? = none
     _ = @towers[tower].deliver_next(now, packet => {
@@ -379,8 +364,7 @@ fn Network.end_silence(edit self, number: u32, sequence: Int) {
 }
 
 // Sends to other towers. Returns true if this one used all of the tick's capacity on its link.
-fn Network.forward(edit self, tower: Int) -> Bool {
-  now = @clock()
+fn Network.forward(edit self, tower: Int, now: MonotonicTime) -> Bool {
   for _ in 0..@scenario.forwarded_packets_per_ms {
     var destination: Address? = none, contents: (Int, List<u8>)? = none
     _ = @towers[tower].forward_next(now, (to, forward) => {
@@ -394,7 +378,6 @@ fn Network.forward(edit self, tower: Int) -> Bool {
       @send_packet(Packet { to, route: :forwarded, phone, sequence, payload })
     } else {
       @send_marker(phone, to, :forwarded)
-      @has_use_changed |= not @towers[tower].has_open_stay()
     }
   }
 

@@ -159,8 +159,7 @@ test "skipping the towers that have no stay changes nothing in the report" (seed
   for _ in 0..300 {
     skipping.act_if_due(scenario.events)
     plain.act_if_due(scenario.events)
-    plain.towers_in_use = List.filled_by(scenario.towers, n => u32(n))
-    plain.has_use_changed = false
+    plain.rota = Rota.new(scenario.towers)
     expect skipping.step() == plain.step() and skipping.next_due(none) == plain.next_due(none)
     skipping.now += tick
     plain.now += tick
