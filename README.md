@@ -84,7 +84,7 @@ A buffer can't check these things for you.
 
 **Time each move, and cancel one that doesn't finish.** A move that's never finished keeps its slots at both towers, even with `push_out` on, and neither tower has a deadline to alert you.
 
-**Cancel at the old tower first.** Call `cancel_arrival` only once `cancel_move` has succeeded. The new tower may not know yet that it's too late, and would then free the only copies of the phone's packets without counting them as lost.
+**Cancel at the old tower first.** Once the gateway has switched, a move can't be canceled, and going back is a second move. So call `cancel_arrival` only once `cancel_move` has succeeded. The new tower may not know yet that it's too late, and would then free the only copies of the phone's packets without counting them as lost.
 
 **If a cancel crosses with the gateway's switch, begin the move again.** In that case `cancel_move` succeeds, but `cancel_arrival` is refused as `too_late`, and the phone's new packets are going to the new tower. Call `begin_move` with the same address as before, let that move finish, and bring the phone back by a second move.
 
