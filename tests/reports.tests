@@ -51,6 +51,18 @@ test "a phone that moves in its sleep is only interrupted by the sleep" {
   expect report.received == 500 and report.summary() == [(:sleep, 99, 201)]
 }
 
+test "falling asleep, or canceling while asleep, doesn't replace an earlier cause" {
+  dozes_off = report_for([(100, :move_to(1)), (110, :sleep), (400, :wake)])
+  expect dozes_off.summary() == [(:move, 99, 301)]
+  turns_back = report_for([(100, :sleep), (200, :move_to(1)), (210, :cancel_move), (300, :wake)])
+  expect turns_back.summary() == [(:sleep, 99, 201)]
+}
+
+test "a move once the traffic is over is blamed for delaying a backlog, but not for a later nap" {
+  report = report_for([(500, :sleep), (2000, :wake), (2000, :move_to(1)), (2035, :sleep)])
+  expect report.summary() == [(:move, 499, 1531), (:sleep, 2034, 0)]
+}
+
 test "a cancel with no move begun isn't an interruption" {
   report = report_for([(100, :cancel_move)])
   expect report.received == 500 and report.summary() == []
