@@ -35,6 +35,8 @@ pub fn Ranking.update(edit self, entry: Entry) {
   @nodes[changed] = entry
   while changed > 1 {
     invariant every n in 1..@stays { n == changed / 2 or has_winner(@nodes, n) }
+
+    // The climb writes to no leaf, so only this stay's entry has changed.
     invariant every n in @stays..@nodes.size {
       @nodes[n] == if n == @stays + entry.stay { entry } else { (old @nodes)[n] }
     }
